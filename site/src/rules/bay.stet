@@ -114,3 +114,21 @@ pub fn Bay.without(self, box: BoxId) -> Bay? {
   _ = after.stacks[place.stack].pop()
   after
 }
+
+// The boxes that have exactly this many on top of them, from left to right.
+pub fn Bay.buried_under(self, blockers: Int) -> List<BoxId> {
+  claim every box: BoxId {
+    if @blockers(box) == blockers { result.has(box) }
+  }
+
+  var boxes = List<BoxId>()
+  for at, stack in @stacks {
+    invariant every seen in @stacks[..at] {
+      if 0 <= blockers < seen.size { boxes.has(seen[seen.size - 1 - blockers]) }
+    }
+
+    if 0 <= blockers < stack.size { boxes.push(stack[stack.size - 1 - blockers]) }
+  }
+
+  boxes
+}
