@@ -20,6 +20,8 @@ pub fn Bay.full(stacks: Int, tiers: Int) -> Bay {
   }
 }
 
+pub fn Bay.is_empty(self) -> Bool { @stacks.all(stack => stack.is_empty()) }
+
 pub spec fn Bay.copies_of(self, box: BoxId) -> Int { @stacks.sum(stack => stack.count_of(box)) }
 
 pub fn Bay.place_of(self, box: BoxId) -> Place? {

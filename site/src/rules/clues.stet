@@ -11,6 +11,8 @@ pub data Clues { start: Bay, log: List<Int>, labels: Numbering } where labels.si
 
 pub fn Clues.turns(self) -> Int { @log.size }
 
+pub fn Clues.label_count(self) -> Int { @labels.count(label => label is not none) }
+
 // The bay after this box leaves on this turn, or none if the clues say that it can't.
 pub fn Clues.step(self, bay: Bay, turn: Int, box: BoxId) -> Bay? {
   require 0 <= turn < @log.size

@@ -1,0 +1,40 @@
+// A second crane, written from the spec and sharing no code with the real one. It tries every box
+// on every turn, and returns all of the orders that fit the log and the labels.
+fn orders_that_fit(clues: Clues, stacks: List<List<Int>>, gone: List<Int>) -> List<List<Int>> {
+  turn = gone.size
+  if turn == clues.log.size { return [gone] }
+
+  var orders = List<List<Int>>()
+  for from, stack in stacks {
+    for box in stack {
+      if clues.labels[turn] is some(label) and label != box { continue }
+      if clues.labels.find(box) is some(labelled) and labelled != turn { continue }
+      var after = stacks
+      var moved = 0
+      while after[from].pop() is some(top) and top != box {
+        others = List.filled_by(after.size, i => i).filter(i => i != from)
+        to = others.min_by(i => (after[i].size, i)) else panic("there's another stack")
+        after[to].push(top)
+        moved += 1
+      }
+
+      if moved == clues.log[turn] { orders.append(orders_that_fit(clues, after, gone + [box])) }
+    }
+  }
+
+  orders
+}
+
+test "a search of every order finds the puzzle's own and no other" {
+  set_time_limit(120s)
+  ship = each(Ship.barge, Ship.coaster, Ship.freighter, Ship.leviathan)
+  puzzle = deal(ship, each(1, 2, 3, 9999))
+  expect puzzle.size() == ship.boxes()
+  expect 2 * puzzle.clues.labels.count(label => label is none) > ship.boxes()
+  expect orders_that_fit(puzzle.clues, puzzle.clues.start.stacks, []) == [puzzle.solution.order]
+}
+
+test "the first jobs all differ" {
+  set_time_limit(120s)
+  expect Set.of(List.filled_by(30, n => deal(:barge, n + 1).solution.order)).size == 30
+}

@@ -1,0 +1,48 @@
+// A job that's fit to be played.
+import ./bay { BoxId }
+import ./clues { Clues }
+import ./deduce { is_settled, settled_is_unique, solves }
+import ./replay { Replay }
+
+// `foresight` is the most turns that the player has to look ahead to rule a box out.
+pub type Puzzle {
+  pub readonly clues: Clues,
+  pub readonly solution: Replay,
+  pub readonly foresight: u8,
+}
+  claim solves(@solution, @clues)
+  // The whole order can be deduced, a turn at a time.
+  claim every turn in 0..@clues.log.size { is_settled(@clues, @solution, turn, @foresight) }
+  // Most of the numbers are missing.
+  claim 2 * @clues.labels.count(label => label is not none) < @clues.log.size
+  // Every box leaves exactly once.
+  claim every box in 0..@clues.log.size { @solution.order.count_of(box) == 1 }
+  claim every stack in @solution.last_bay().stacks { stack.is_empty() }
+
+// The only way to make a Puzzle. It's none unless the job keeps all of the rules above.
+pub fn Puzzle.of(clues: Clues, order: [BoxId], foresight: u8) -> Puzzle? {
+  turns = clues.turns()
+  if order.size != turns or 2 * clues.label_count() >= turns { return none }
+
+  solution = Replay.of(clues, order.map(box => some(box)))
+  if solution.turns() < turns or not solution.last_bay().is_empty() { return none }
+  for box in 0..turns {
+    if solution.order.count(left => left == box) != 1 { return none }
+  }
+
+  for turn in 0..turns {
+    if not is_settled(clues, solution, turn, foresight) { return none }
+  }
+
+  Puzzle { clues, solution, foresight }
+}
+
+pub fn Puzzle.size(self) -> Int { @clues.turns() }
+
+// No other order fits the log and the labels, however far ahead one looks.
+pub proof fn has_one_answer(puzzle: Puzzle, other: Replay) {
+  require solves(other, puzzle.clues)
+  claim other.order == puzzle.solution.order
+
+  settled_is_unique(puzzle.clues, puzzle.solution, other, puzzle.foresight)
+}

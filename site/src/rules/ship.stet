@@ -1,0 +1,10 @@
+// The ships, which are the game's levels. A fork is a turn whose own clues leave a choice of boxes,
+// so that the player has to look ahead.
+pub table Ship | title: Str  | stacks: Int | tiers: Int | foresight: u8 | least_forks: Int {
+  barge        | "Barge"     | 3           | 3          | 1             | 3
+  coaster      | "Coaster"   | 4           | 3          | 2             | 4
+  freighter    | "Freighter" | 4           | 4          | 3             | 6
+  leviathan    | "Leviathan" | 5           | 4          | 4             | 8
+}
+
+pub fn Ship.boxes(self) -> Int { @stacks * @tiers }
