@@ -1,0 +1,61 @@
+fn sheet_with_a_label() -> Sheet { Sheet([none, 3, none, none]) }
+
+test "a number moves to the box that it's written on, and a box keeps only its latest" {
+  var sheet = sheet_with_a_label()
+  sheet.write(0, 0)
+  sheet.write(1, 0)
+  expect sheet.numbering == [some(1), some(3), none, none]
+  sheet.write(1, 2)
+  expect sheet.numbering == [none, some(3), some(1), none]
+}
+
+test "a label can't be changed, taken, pencilled over or rubbed out" {
+  var sheet = sheet_with_a_label()
+  sheet.write(3, 0)
+  sheet.write(0, 1)
+  sheet.toggle_note(3, 0)
+  sheet.toggle_note(0, 1)
+  sheet.erase(3)
+  expect sheet.is_blank()
+}
+
+test "notes stay in order, and come back when the ink over them is rubbed out" {
+  var sheet = sheet_with_a_label()
+  for turn in [3, 0, 2, 0] { sheet.toggle_note(1, turn) }
+  sheet.write(1, 0)
+  sheet.erase(1)
+  expect sheet.notes[1] == [2, 3] and sheet.turn_of(1) is none
+  sheet.erase(1)
+  expect sheet.is_blank()
+}
+
+test "pencilling on a numbered box takes off the ink, and always leaves that note showing" {
+  var sheet = sheet_with_a_label()
+  sheet.toggle_note(1, 2)
+  sheet.write(1, 0)
+  sheet.toggle_note(1, 2)
+  expect sheet.notes[1] == [2] and sheet.turn_of(1) is none
+}
+
+test "saved marks that make no sense are left out" {
+  sheet =
+    Sheet.restore([none, 3, none, none], [9, 0, 1, 3, 2], [[2, 2, 1, -1, 7], [], [], [0], [0]])
+  expect sheet.numbering == [none, some(3), some(1), none]
+  expect sheet.notes == [[2], [], [], []]
+}
+
+type Stroke = write | note | erase
+type Index = Int where -1 <= it <= 4
+
+test "any sheet comes back as it was saved" (strokes: List<(Stroke, Index, Index)>) {
+  var sheet = sheet_with_a_label()
+  for (stroke, box, turn) in strokes {
+    match stroke {
+      :write => sheet.write(box, turn)
+      :note => sheet.toggle_note(box, turn)
+      :erase => sheet.erase(box)
+    }
+  }
+
+  expect Sheet.restore(sheet.labels, sheet.numbering, sheet.notes) == sheet
+}
