@@ -1,0 +1,30 @@
+// Steps that the page tests share. Most of them play the barge's first job, which is this:
+//
+//     A  B  C       Turn    1 2 3 4 5 6 7 8 9
+//     D  E  F       Moved   0 1 1 0 0 3 0 1 0
+//     G  H  I       Label   . H . I . . . . .
+//                   Answer  B H F I C G A E D
+import test_tabs { BrowserTab, css }
+
+pub fn box_in(drawing: Str, letter: Str) -> Text {
+  css("{drawing} .box[aria-label^='Box {letter}']")
+}
+
+pub fn pick(tab: BrowserTab, letter: Str) { tab.click(box_in("#plan", letter)) }
+
+pub fn press_number(tab: BrowserTab, number: Int) { tab.click(css("#number-{number}")) }
+
+pub fn write(tab: BrowserTab, letter: Str, number: Int) {
+  pick(tab, letter)
+  press_number(tab, number)
+}
+
+// The letter under each turn of the tally, with a dot where there's none.
+pub fn tally(tab: BrowserTab) -> Text {
+  tab.texts(css("#tally .holder")).map(text => if text == "" { "." } else { text }).join("")
+}
+
+// All that's written on a box, after its letter.
+pub fn marks_on(tab: BrowserTab, drawing: Str, letter: Str) -> Text {
+  tab.texts(css("{drawing} .box[aria-label^='Box {letter}'] g text")).join(" ")
+}

@@ -1,0 +1,44 @@
+// How boxes and notes are written for the player.
+import ./rules/bay { BoxId }
+import ./rules/sheet { Sheet }
+
+const alphabet = "ABCDEFGHIJKLMNOPQRSTUVWXYZ"
+
+pub fn letter(box: BoxId) -> Str { alphabet[box..box + 1] }
+
+// What a screen reader says for a box.
+pub fn describe_box(sheet: Sheet, box: BoxId) -> Text {
+  name = "Box {letter(box)}"
+  if sheet.turn_of(box) is some(turn) {
+    return "{name}, {if sheet.is_labelled(box) { "labelled" } else { "numbered" }} {turn + 1}"
+  }
+
+  notes = sheet.notes[box]
+  if notes.is_empty() { name } else { "{name}, maybe {notes.map(turn => "{turn + 1}").join(", ")}" }
+}
+
+// Lays a box's notes out in up to three lines, so that all of them fit on it.
+pub fn note_lines(turns: [Int]) -> List<Text> {
+  runs = note_runs(turns)
+  if runs.is_empty() { return [] }
+  lines = if runs.join(" ").char_count() <= 4 { 1 } else if runs.size <= 6 { 2 } else { 3 }
+  runs.chunks(runs.size.ceil_div(lines)).map(line => line.join(" "))
+}
+
+// Three or more numbers in a row are written as a range.
+fn note_runs(turns: [Int]) -> List<Text> {
+  var runs = List<Text>(), first = 0
+  while first < turns.size {
+    var last = first
+    while turns.get(last + 1) == turns[last] + 1 { last += 1 }
+    if last - first >= 2 {
+      runs.push("{turns[first] + 1}–{turns[last] + 1}")
+      first = last + 1
+    } else {
+      runs.push("{turns[first] + 1}")
+      first += 1
+    }
+  }
+
+  runs
+}
