@@ -25,6 +25,7 @@ pub fn Clues.step(self, bay: Bay, turn: Int, box: BoxId) -> Bay? {
 // The boxes that could leave on this turn, going by that turn's clues alone.
 pub fn Clues.choices(self, bay: Bay, turn: Int) -> List<BoxId> {
   require 0 <= turn < @log.size
+  claim every box: BoxId { result.has(box) == (@step(bay, turn, box) is not none) }
 
   bay.buried_under(@log[turn]).filter(box => @step(bay, turn, box) is not none)
 }
