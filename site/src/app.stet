@@ -2,17 +2,20 @@ import widgets/toasts
 import widgets/tooltips
 
 import ./game { game }
-import ./rules/deal { deal }
 import ./views/plan { Plan, Tools }
+import ./views/radio { Radio }
+import ./views/strip { Strip }
 import ./views/tally { Tally }
 
 view Page() {
-  live play = game(deal(:barge, 1))
+  live play = game(:barge, 1)
 
   <main>
+    <Radio play={@play}/>
     <Plan play={@play}/>
     <Tools play={@play}/>
     <Tally play={@play}/>
+    <Strip play={@play}/>
   </main>
   <toasts.ToastList/>
   <tooltips.Tooltips/>

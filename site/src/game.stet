@@ -3,20 +3,40 @@ import extra/undo
 import widgets/toasts
 
 import ./rules/bay { BoxId }
-import ./rules/puzzle { Puzzle }
+import ./rules/deal { deal }
+import ./rules/progress { Progress }
 import ./rules/sheet { Sheet }
+import ./rules/ship { Ship }
 import ./words { letter }
 
-pub helper game(given: Puzzle) {
+pub helper game(chosen: Ship, number: Int) {
+  live puzzle = deal(chosen, number)
   var history = undo.History<Sheet>.new()
 
-  pub var sheet = Sheet(given.clues.labels)
+  pub var sheet = Sheet(@puzzle.clues.labels)
   pub var picked: BoxId? = none
   pub var is_pencil = false
 
-  pub live clues = given.clues
+  pub live ship = chosen
+  pub live clues = @puzzle.clues
+  live progress = Progress.of(@puzzle, @sheet.numbering)
+  pub live replay = @progress.replay
+  pub live standing = @progress.standing
   pub live can_undo = @history.can_undo()
   pub live can_redo = @history.can_redo()
+
+  // The picked box, if it could be given the number at which the crane has stopped.
+  pub live next_to_unload: BoxId? = {
+    turn = @replay.turns()
+    if @picked is some(box)
+        and not @replay.order.has(box)
+        and @sheet.is_open(box, turn)
+        and @sheet.turn_of(box) != turn {
+      box
+    } else {
+      none
+    }
+  }
 
   pub fn pick(box: BoxId?) { @picked = box }
 
@@ -46,6 +66,13 @@ pub helper game(given: Puzzle) {
       next.write(box, turn)
     }
 
+    change_to(next)
+  }
+
+  pub fn unload_picked() {
+    box = @next_to_unload else return
+    var next = copy @sheet
+    next.write(box, @replay.turns())
     change_to(next)
   }
 

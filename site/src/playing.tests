@@ -28,3 +28,23 @@ pub fn tally(tab: BrowserTab) -> Text {
 pub fn marks_on(tab: BrowserTab, drawing: Str, letter: Str) -> Text {
   tab.texts(css("{drawing} .box[aria-label^='Box {letter}'] g text")).join(" ")
 }
+
+// The letters of each stack from the bottom up, with a bar between stacks.
+pub fn stacks_in(tab: BrowserTab, drawing: Str) -> Text {
+  var stacks = List<Text>()
+  for stack in 0..3 {
+    stacks.push(
+      tab.texts(css("{drawing} .box[transform^='translate({stack * 108} '] .letter")).join("")
+    )
+  }
+
+  stacks.join("|")
+}
+
+pub fn radio(tab: BrowserTab) -> Text { tab.texts(css("#radio [role=status]")).join("") }
+
+pub fn solve(tab: BrowserTab) {
+  for (letter, number) in [("B", 1), ("F", 3), ("C", 5), ("G", 6), ("A", 7), ("E", 8), ("D", 9)] {
+    write(tab, letter, number)
+  }
+}

@@ -1,10 +1,15 @@
-// How boxes and notes are written for the player.
+// How boxes, notes and lists are written for the player.
 import ./rules/bay { BoxId }
 import ./rules/sheet { Sheet }
 
 const alphabet = "ABCDEFGHIJKLMNOPQRSTUVWXYZ"
 
 pub fn letter(box: BoxId) -> Str { alphabet[box..box + 1] }
+
+// What's on top of a box.
+pub fn load(blockers: Int) -> Text {
+  if blockers == 0 { "nothing" } else { blockers.with_noun("box", "boxes") }
+}
 
 // What a screen reader says for a box.
 pub fn describe_box(sheet: Sheet, box: BoxId) -> Text {

@@ -8,3 +8,7 @@ pub table Ship | title: Str  | stacks: Int | tiers: Int | foresight: u8 | least_
 }
 
 pub fn Ship.boxes(self) -> Int { @stacks * @tiers }
+
+// The most tiers that a stack can reach. A blocker lands on the shortest of the other stacks, which
+// between them hold all but that blocker and the box under it.
+pub fn Ship.headroom(self) -> Int { (@boxes() - 2) / (@stacks - 1) + 1 }

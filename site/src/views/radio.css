@@ -1,0 +1,10 @@
+#radio { display: flex; flex-wrap: wrap; align-items: center; gap: 8px 12px; min-height: 62px; padding: 6px 12px }
+p { flex: 1 1 14rem; margin: 0; font-size: 0.92rem; line-height: 1.35 }
+.row { flex-wrap: nowrap; margin-left: auto; --gap: 6px }
+.primary { min-width: 10.5rem }
+
+.speaker { display: grid; place-items: center; width: 34px; height: 34px; border-radius: 50%; background: var(--yellow); color: #101c27 }
+.jam .speaker { background: var(--bad); color: var(--paper) }
+.jam b { color: var(--bad) }
+.finished .speaker { background: var(--good); color: var(--paper) }
+.finished b { color: var(--good) }

@@ -1,0 +1,59 @@
+// The driver's radio, which says where the job stands and offers the next step.
+import icons { Icon }
+
+import ../game { game }
+import ../words { letter, load }
+
+pub view Radio(play: game) {
+  <div
+    id="radio"
+    class="paper"
+    class.jam={play.standing.is_jam()}
+    class.finished={play.standing == :finished}
+  >
+    <span class="speaker"><Icon name={icons.radio}/></span>
+    <p role="status"><Report play={play}/></p>
+    if play.standing != :finished {
+      <div class="row">
+        <button
+          class="primary"
+          disabled={play.next_to_unload is none}
+          on.click={play.unload_picked()}
+        >
+          if play.next_to_unload is some(box) {
+            "Make {letter(box)} number {play.replay.turns() + 1}"
+          } else {
+            "Pick number {play.replay.turns() + 1}"
+          }
+        </button>
+      </div>
+    }
+  </div>
+}
+
+view Report(play: game) {
+  turn = play.replay.turns()
+  number = turn + 1
+  logged = play.clues.log.get(turn) else 0
+
+  match play.standing {
+    :finished => {
+      <b>"The tally agrees."</b>
+      " Every box is ashore, in its proper order."
+    }
+    :waiting => {
+      <b>"Which box is number {number}?"</b>
+      " The log says it had {load(logged)} on top when its turn came."
+    }
+    :dead_end => {
+      <b>"Jammed on turn {number}."</b>
+      " No unlabelled box has {load(logged)} on top, so an earlier number is wrong."
+    }
+    :mismatch(box) => {
+      found = play.replay.last_bay().blockers(box) else panic("a box has only one number")
+      <b>"Jammed on turn {number}."</b>
+      " {letter(box)} has {load(found)} on top, but the log calls for {logged}."
+      if play.sheet.is_labelled(box) { " Its label is right, so an earlier number is wrong." }
+    }
+  }
+}
