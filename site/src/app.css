@@ -1,0 +1,31 @@
+main {
+  display: grid;
+  grid-template:
+    "scene plan" minmax(300px, 1fr)
+    "radio tools" auto
+    "tally tally" auto
+    "strip strip" auto
+    / minmax(0, 1fr) clamp(310px, 31%, 460px);
+  gap: 10px;
+  max-width: 1500px;
+  height: min(100dvh - 52px, 1000px);
+  min-height: 660px;
+  margin-inline: auto;
+  padding: 10px 16px 2px;
+}
+
+main :global(#scene) { grid-area: scene }
+main :global(#plan) { grid-area: plan }
+main :global(#radio) { grid-area: radio }
+main :global(#tools) { grid-area: tools }
+main :global(#tally) { grid-area: tally }
+main :global(#strip) { grid-area: strip }
+
+@media (width < 860px) {
+  main {
+    grid-template:
+      "scene" min(72vw, 420px) "radio" "tally" "tools" "strip" "plan" 260px / minmax(0, 1fr);
+    height: auto;
+    padding: 8px;
+  }
+}

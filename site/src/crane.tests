@@ -1,0 +1,81 @@
+import test_tabs { BrowserTab, css, open_blank_tab, open_tab, wait }
+
+import ./playing { box_in, marks_on, pick, solve, stacks_in, write }
+
+with test_tabs
+
+fn ashore(tab: BrowserTab) -> Text { tab.texts(css("#ashore")).join("") }
+
+test "the crane works through the turns that are known, and then waits" {
+  tab = open_tab("/")
+  expect stacks_in(tab, "#aboard") == "GDA|HEB|IFC" and ashore(tab) == "0 of 9 ashore"
+  write(tab, "B", 1)
+  wait(600ms)
+  expect tab.texts(css("#lifted .letter")) == ["B"]
+  wait(5s)
+  expect stacks_in(tab, "#aboard") == "GDAE||IFC" and ashore(tab) == "2 of 9 ashore"
+  expect tab.texts(css("#truck .letter")) == ["H"]
+}
+
+test "a blocker keeps its notes in the air, and after it lands" {
+  tab = open_tab("/")
+  tab.click("Pencil")
+  write(tab, "E", 8)
+  tab.click("Ink")
+  write(tab, "B", 1)
+  wait(1700ms)
+  expect marks_on(tab, "#lifted", "E") == "8"
+  wait(3s)
+  expect marks_on(tab, "#aboard", "E") == "8"
+}
+
+test "rubbing out a number in the middle of a lift puts the boxes back" {
+  tab = open_tab("/")
+  write(tab, "B", 1)
+  wait(1700ms)
+  tab.click("Rub out")
+  expect stacks_in(tab, "#aboard") == "GDA|HEB|IFC" and tab.count(css("#lifted")) == 0
+  tab.click("Undo")
+  expect ashore(tab) == "0 of 9 ashore"
+  wait(5s)
+  expect ashore(tab) == "2 of 9 ashore"
+}
+
+test "the replay can be skipped, stepped through and watched again" {
+  tab = open_tab("/")
+  tab.set_frame_rate(10)
+  solve(tab)
+  tab.click("Skip to the latest turn")
+  expect stacks_in(tab, "#aboard") == "||" and tab.is_disabled("Forward a turn")
+  for _ in 0..3 { tab.click("Back a turn") }
+  wait(5s)
+  expect stacks_in(tab, "#aboard") == "|ED|A"
+  tab.click("Forward a turn")
+  wait(5s)
+  expect stacks_in(tab, "#aboard") == "|ED|"
+  tab.click("Watch from the start")
+  expect stacks_in(tab, "#aboard") == "GDA|HEB|IFC"
+  wait(20s)
+  expect ashore(tab) == "9 of 9 ashore"
+}
+
+test "a new number sets a held crane going again" {
+  tab = open_tab("/")
+  write(tab, "B", 1)
+  tab.click("Skip to the latest turn")
+  tab.click("Back a turn")
+  tab.click(box_in("#aboard", "F"))
+  tab.click("Make F number 3")
+  wait(8s)
+  expect ashore(tab) == "4 of 9 ashore"
+}
+
+test "with reduced motion, the crane goes straight to the latest turn" {
+  tab = open_blank_tab()
+  tab.set_reduced_motion(true)
+  tab.visit("/")
+  pick(tab, "B")
+  tab.click("Make B number 1")
+  wait(100ms)
+  expect ashore(tab) == "2 of 9 ashore"
+}

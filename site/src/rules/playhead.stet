@@ -1,0 +1,45 @@
+// Where the animation has got to in a replay.
+import ./bay { BoxId }
+import ./lifts { Lift, lifts_for }
+import ./replay { Replay }
+
+// `order` is that of the replay that's being shown. `turn` of its turns are over, and so are `lift`
+// lifts of the next. `phase` runs from 0 to 1 through the lift that's under way.
+pub data Playhead { order: List<BoxId> = [], turn: Int = 0, lift: Int = 0, phase: F64 = 0.0 }
+
+pub fn Playhead.at(replay: Replay, turn: Int) -> Playhead {
+  Playhead { order: replay.order, turn: turn.clamp(0, replay.turns()) }
+}
+
+pub fn Playhead.is_between_turns(self) -> Bool { @lift == 0 and @phase == 0.0 }
+
+// Moves to another replay, going back to the first turn on which the two differ if it has begun.
+pub fn Playhead.following(self, replay: Replay) -> Playhead {
+  var shared = 0
+  while shared < min(@order.size, replay.turns()) and @order[shared] == replay.order[shared] {
+    shared += 1
+  }
+
+  if @turn < shared {
+    Playhead { ..self, order: replay.order }
+  } else {
+    Playhead.at(replay, shared)
+  }
+}
+
+// The lifts of the turn that's under way or about to start.
+pub fn Playhead.lifts(self, replay: Replay) -> List<Lift> {
+  box = replay.order.get(@turn) else return []
+  lifts_for(replay.bays[@turn], box)
+}
+
+// Goes on by this share of a lift, but no further than the end of the lift that's under way.
+pub fn Playhead.advanced(self, replay: Replay, share: F64) -> Playhead {
+  if @phase + share < 1.0 {
+    Playhead { ..self, phase: @phase + share }
+  } else if @lift + 1 < @lifts(replay).size {
+    Playhead { ..self, lift: @lift + 1, phase: 0.0 }
+  } else {
+    Playhead.at(replay, @turn + 1)
+  }
+}

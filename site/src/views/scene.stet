@@ -1,0 +1,70 @@
+// The harbor, where the crane acts out the replay.
+import icons { Icon }
+
+import ../crane { crane }
+import ../game { game }
+import ./container { Container, Stacks }
+import ./harbor { Harbor }
+import ./plan { Tool }
+import ./scenery { Backdrop, Gantry, Hoist, Hull, Quay, Truck }
+
+const truck_range = 420.0
+
+pub view Scene(play: game, gantry: crane) {
+  live harbor = Harbor.of(play.ship)
+  live pose = @harbor.pose(play.replay, gantry.playhead)
+
+  top = @harbor.boom_y - 64.0
+
+  <section id="scene" aria-label="The crane's replay">
+    <svg
+      viewBox="-56 {top} {@harbor.quay_x + 326.0} {68.0 - top}"
+      preserveAspectRatio="xMidYMax meet"
+    >
+      <g aria-hidden="true">
+        <Backdrop harbor={@harbor}/>
+        <Quay harbor={@harbor}/>
+        <Hull harbor={@harbor} name={play.ship.title}/>
+        <Gantry harbor={@harbor}/>
+      </g>
+      <g
+        id="truck"
+        transform="translate({@harbor.truck.x + @pose.truck_away * truck_range} {@harbor.truck.y})"
+        opacity={min(4.0 - 4.0 * @pose.truck_away, 1.0)}
+      >
+        <Truck/>
+        if @pose.on_truck is some(box) { <Container play={play} box={box} x={0.0} y={0.0}/> }
+      </g>
+      <g id="aboard"><Stacks play={play} bay={@pose.bay}/></g>
+      if @pose.lifted is some((box, point)) {
+        <g id="lifted"><Container play={play} box={box} x={point.x} y={point.y}/></g>
+      }
+      <Hoist harbor={@harbor} spreader={@pose.spreader}/>
+    </svg>
+    <Transport play={play} gantry={gantry}/>
+  </section>
+}
+
+view Transport(play: game, gantry: crane) {
+  is_at_start = gantry.playhead.turn == 0 and gantry.playhead.is_between_turns()
+
+  <div class="transport" role="group" aria-label="Replay">
+    <Tool
+      label="Watch from the start"
+      disabled={play.replay.turns() == 0}
+      on.click={gantry.watch_again()}
+    >
+      <Icon name={icons.rotate_ccw}/>
+    </Tool>
+    <Tool label="Back a turn" disabled={is_at_start} on.click={gantry.step_back()}>
+      <Icon name={icons.step_back}/>
+    </Tool>
+    <span id="ashore">"{gantry.playhead.turn} of {play.clues.turns()} ashore"</span>
+    <Tool label="Forward a turn" disabled={gantry.is_caught_up} on.click={gantry.step_forward()}>
+      <Icon name={icons.step_forward}/>
+    </Tool>
+    <Tool label="Skip to the latest turn" disabled={gantry.is_caught_up} on.click={gantry.skip()}>
+      <Icon name={icons.fast_forward}/>
+    </Tool>
+  </div>
+}
