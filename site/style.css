@@ -17,7 +17,7 @@
   --picked: light-dark(#101c27, #fff);
 }
 
-body { background: var(--desk) }
+html, body { background: var(--desk) }
 
 .paper {
   background: var(--paper);

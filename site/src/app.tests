@@ -6,9 +6,9 @@ with test_tabs
 
 test "a job opens with its starting stacks, its labels and its log" {
   tab = open_tab("/")
-  expect tab.texts(css("#plan .letter")).join("") == "GDAHEBIFC"
+  expect tab.texts(css("#plan .letter")).join("") == "GDAHEBJFC"
   expect tab.texts(css("#plan .label")) == ["2", "4"]
-  expect marks_on(tab, "#plan", "H") == "2" and tally(tab) == ".H.I....."
+  expect marks_on(tab, "#plan", "H") == "2" and tally(tab) == ".H.J....."
   strokes = List.filled_by(9, turn => tab.count(css("#number-{turn + 1} .strokes path")))
   expect strokes == [0, 1, 1, 0, 0, 3, 0, 1, 0]
 }
@@ -16,11 +16,11 @@ test "a job opens with its starting stacks, its labels and its log" {
 test "a number goes on the picked box, and leaves the box that had it" {
   tab = open_tab("/")
   write(tab, "A", 5)
-  expect marks_on(tab, "#plan", "A") == "5" and tally(tab) == ".H.IA...."
+  expect marks_on(tab, "#plan", "A") == "5" and tally(tab) == ".H.JA...."
   write(tab, "C", 5)
-  expect marks_on(tab, "#plan", "A") == "" and tally(tab) == ".H.IC...."
+  expect marks_on(tab, "#plan", "A") == "" and tally(tab) == ".H.JC...."
   press_number(tab, 5)
-  expect tally(tab) == ".H.I....."
+  expect tally(tab) == ".H.J....."
 }
 
 test "a number with no box to go on says what to do" {
@@ -29,14 +29,14 @@ test "a number with no box to go on says what to do" {
   expect tab.is_visible("Pick a box first, and then its number.")
   write(tab, "H", 1)
   expect tab.is_visible("Box H still has its label. Pick one that has lost it.")
-  expect tally(tab) == ".H.I....." and tab.is_disabled("Undo")
+  expect tally(tab) == ".H.J....." and tab.is_disabled("Undo")
 }
 
 test "pressing a number that's on a label finds its box" {
   tab = open_tab("/")
   write(tab, "A", 4)
-  expect tab.texts(css("#plan [aria-pressed=true] .letter")) == ["I"]
-  expect tally(tab) == ".H.I....."
+  expect tab.texts(css("#plan [aria-pressed=true] .letter")) == ["J"]
+  expect tally(tab) == ".H.J....."
 }
 
 test "pencil notes aren't answers, and come back from under the ink" {
@@ -44,12 +44,12 @@ test "pencil notes aren't answers, and come back from under the ink" {
   tab.click("Pencil")
   write(tab, "A", 7)
   press_number(tab, 5)
-  expect marks_on(tab, "#plan", "A") == "5 7" and tally(tab) == ".H.I....."
+  expect marks_on(tab, "#plan", "A") == "5,7" and tally(tab) == ".H.J....."
   tab.click("Ink")
   press_number(tab, 9)
   expect marks_on(tab, "#plan", "A") == "9"
   tab.click("Rub out")
-  expect marks_on(tab, "#plan", "A") == "5 7"
+  expect marks_on(tab, "#plan", "A") == "5,7"
   tab.click("Rub out")
   expect marks_on(tab, "#plan", "A") == ""
 }
@@ -59,13 +59,13 @@ test "every change can be undone and redone, even clearing the sheet" {
   write(tab, "A", 7)
   write(tab, "B", 1)
   tab.click("Clear the sheet")
-  expect tally(tab) == ".H.I....."
+  expect tally(tab) == ".H.J....."
   tab.click("Undo")
-  expect tally(tab) == "BH.I..A.."
+  expect tally(tab) == "BH.J..A.."
   tab.click("Undo")
-  expect tally(tab) == ".H.I..A.."
+  expect tally(tab) == ".H.J..A.."
   tab.click("Redo")
-  expect tally(tab) == "BH.I..A.."
+  expect tally(tab) == "BH.J..A.."
   pick(tab, "C")
   press_number(tab, 5)
   expect tab.is_disabled("Redo")

@@ -8,12 +8,12 @@ fn ashore(tab: BrowserTab) -> Text { tab.texts(css("#ashore")).join("") }
 
 test "the crane works through the turns that are known, and then waits" {
   tab = open_tab("/")
-  expect stacks_in(tab, "#aboard") == "GDA|HEB|IFC" and ashore(tab) == "0 of 9 ashore"
+  expect stacks_in(tab, "#aboard") == "GDA|HEB|JFC" and ashore(tab) == "0 of 9 ashore"
   write(tab, "B", 1)
   wait(600ms)
   expect tab.texts(css("#lifted .letter")) == ["B"]
   wait(5s)
-  expect stacks_in(tab, "#aboard") == "GDAE||IFC" and ashore(tab) == "2 of 9 ashore"
+  expect stacks_in(tab, "#aboard") == "GDAE||JFC" and ashore(tab) == "2 of 9 ashore"
   expect tab.texts(css("#truck .letter")) == ["H"]
 }
 
@@ -34,7 +34,7 @@ test "rubbing out a number in the middle of a lift puts the boxes back" {
   write(tab, "B", 1)
   wait(1700ms)
   tab.click("Rub out")
-  expect stacks_in(tab, "#aboard") == "GDA|HEB|IFC" and tab.count(css("#lifted")) == 0
+  expect stacks_in(tab, "#aboard") == "GDA|HEB|JFC" and tab.count(css("#lifted")) == 0
   tab.click("Undo")
   expect ashore(tab) == "0 of 9 ashore"
   wait(5s)
@@ -54,7 +54,7 @@ test "the replay can be skipped, stepped through and watched again" {
   wait(5s)
   expect stacks_in(tab, "#aboard") == "|ED|"
   tab.click("Watch from the start")
-  expect stacks_in(tab, "#aboard") == "GDA|HEB|IFC"
+  expect stacks_in(tab, "#aboard") == "GDA|HEB|JFC"
   wait(20s)
   expect ashore(tab) == "9 of 9 ashore"
 }

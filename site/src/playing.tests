@@ -2,8 +2,8 @@
 //
 //     A  B  C       Turn    1 2 3 4 5 6 7 8 9
 //     D  E  F       Moved   0 1 1 0 0 3 0 1 0
-//     G  H  I       Label   . H . I . . . . .
-//                   Answer  B H F I C G A E D
+//     G  H  J       Label   . H . J . . . . .
+//                   Answer  B H F J C G A E D
 import test_tabs { BrowserTab, css }
 
 pub fn box_in(drawing: Str, letter: Str) -> Text {

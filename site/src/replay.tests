@@ -8,14 +8,14 @@ test "the strip has the bay before each turn, as worked out by hand" {
   tab = open_tab("/")
   solve(tab)
   expect List.filled_by(9, turn => stacks_in(tab, "#frame-{turn + 1}")) == [
-    "GDA|HEB|IFC", "GDA|HE|IFC", "GDAE||IFC", "GDAE|C|I", "GDAE|C|", "GDAE||", "|ED|A", "|ED|",
+    "GDA|HEB|JFC", "GDA|HE|JFC", "GDAE||JFC", "GDAE|C|J", "GDAE|C|", "GDAE||", "|ED|A", "|ED|",
     "D||",
   ]
   expect tab.texts(css("#strip p")) == [
     "B leaves",
     "E off, H leaves",
     "C off, F leaves",
-    "I leaves",
+    "J leaves",
     "C leaves",
     "E, A, D off, G leaves",
     "A leaves",
@@ -71,7 +71,7 @@ test "a moved box keeps its notes and its highlight in every frame, and can be p
   tab.click(css("#number-5"))
   tab.click(css("#number-8"))
   for drawing in ["#plan", "#frame-1", "#frame-2", "#frame-3"] {
-    expect marks_on(tab, drawing, "E") == "5 8"
+    expect marks_on(tab, drawing, "E") == "5,8"
     expect tab.texts(css("{drawing} [aria-pressed=true] .letter")) == ["E"]
   }
 }
@@ -82,5 +82,5 @@ test "one button gives the picked box the next number, in ink, and only once" {
   tab.click("Pencil")
   pick(tab, "B")
   tab.click("Make B number 1")
-  expect tally(tab) == "BH.I....." and tab.is_disabled("Pick number 3")
+  expect tally(tab) == "BH.J....." and tab.is_disabled("Pick number 3")
 }

@@ -2,7 +2,8 @@
 import ./rules/bay { BoxId }
 import ./rules/sheet { Sheet }
 
-const alphabet = "ABCDEFGHIJKLMNOPQRSTUVWXYZ"
+// I and O are left out, since they look like numbers.
+const alphabet = "ABCDEFGHJKLMNPQRSTUVWXYZ"
 
 pub fn letter(box: BoxId) -> Str { alphabet[box..box + 1] }
 
@@ -26,8 +27,8 @@ pub fn describe_box(sheet: Sheet, box: BoxId) -> Text {
 pub fn note_lines(turns: [Int]) -> List<Text> {
   runs = note_runs(turns)
   if runs.is_empty() { return [] }
-  lines = if runs.join(" ").char_count() <= 4 { 1 } else if runs.size <= 6 { 2 } else { 3 }
-  runs.chunks(runs.size.ceil_div(lines)).map(line => line.join(" "))
+  lines = if runs.join(",").char_count() <= 4 { 1 } else if runs.size <= 6 { 2 } else { 3 }
+  runs.chunks(runs.size.ceil_div(lines)).map(line => line.join(","))
 }
 
 // Three or more numbers in a row are written as a range.

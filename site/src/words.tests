@@ -1,4 +1,4 @@
 expect note_lines([]).is_empty()
-expect note_lines([2, 3]) == ["3 4"]
+expect note_lines([2, 3]) == ["3,4"]
 expect note_lines([0, 1, 2, 3, 9]) == ["1–4", "10"]
-expect note_lines([0, 2, 4, 6, 8, 10, 12, 13]) == ["1 3 5", "7 9 11", "13 14"]
+expect note_lines([0, 2, 4, 6, 8, 10, 12, 13]) == ["1,3,5", "7,9,11", "13,14"]

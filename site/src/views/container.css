@@ -15,8 +15,8 @@ text { text-anchor: middle; dominant-baseline: central }
 .notes rect { fill: #f7edc8 }
 .notes text { fill: #3f3d39; font-family: var(--font-stencil); font-weight: 600 }
 
-.ring { fill: none; stroke-width: 7 }
-.box[aria-pressed="true"] .ring { stroke: var(--picked) }
-.box[aria-pressed="true"] .door { fill: var(--yellow) }
-.box[aria-pressed="true"] .letter { fill: #101c27 }
-.box:focus-visible .ring { stroke: var(--picked); stroke-dasharray: 12 6 }
+/* The picked box is ringed in two colors, so that it stands out against any paint or sky. */
+.ring { fill: none }
+.box[aria-pressed="true"] .ring, .box:focus-visible .ring { stroke: #101c27; stroke-width: 9 }
+.box[aria-pressed="true"] .ring + .ring { stroke: #ffe14d; stroke-width: 5 }
+.box:focus-visible .ring + .ring { stroke: white; stroke-width: 5; stroke-dasharray: 12 6 }

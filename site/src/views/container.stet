@@ -57,7 +57,9 @@ pub view Container(play: game, box: BoxId, x: F64, y: F64, takes_focus: Bool = f
     } else {
       <Notes lines={note_lines(play.sheet.notes[box])}/>
     }
-    <rect class="ring" x="2" y="2" width="96" height="60" rx="3"/>
+    for _ in 0..2 {
+      <rect class="ring" x="3" y="3" width="94" height="58" rx="3"/>
+    }
   </g>
 }
 
