@@ -21,7 +21,7 @@ main :global(#tools) { grid-area: tools }
 main :global(#tally) { grid-area: tally }
 main :global(#strip) { grid-area: strip }
 
-@media (width < 860px) {
+@media (width < 900px) {
   main {
     grid-template:
       "scene" min(72vw, 420px) "radio" "tally" "tools" "strip" "plan" 260px / minmax(0, 1fr);

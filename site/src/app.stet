@@ -1,17 +1,33 @@
+import router
 import widgets/toasts
 import widgets/tooltips
 
 import ./crane { crane }
 import ./game { game }
+import ./logbook
+import ./rules/job { Job }
+import ./views/masthead { Masthead }
 import ./views/plan { Plan, Tools }
 import ./views/radio { Radio }
 import ./views/scene { Scene }
 import ./views/strip { Strip }
 import ./views/tally { Tally }
 
-view Page() {
-  live play = game(:barge, 1)
-  live gantry = crane(@play.replay)
+view Page() at "/" {
+  // This is read just once, so that work in another tab doesn't change this one's job.
+  var resumed = logbook.latest_job()
+  live job = Job.parse(router.query("ship") else "", router.query("job") else "") else @resumed
+
+  <title>"{@job.ship.title} job {@job.number} · The Crane Driver's Tally"</title>
+  <Masthead job={@job}/>
+  <Desk key={@job.name()} job={@job}/>
+  <toasts.ToastList/>
+  <tooltips.Tooltips/>
+}
+
+view Desk(job: Job) {
+  live play = game(job)
+  live gantry = crane(@play.replay, not @play.sheet.is_blank())
 
   <main>
     <Scene play={@play} gantry={@gantry}/>
@@ -21,6 +37,4 @@ view Page() {
     <Tally play={@play}/>
     <Strip play={@play}/>
   </main>
-  <toasts.ToastList/>
-  <tooltips.Tooltips/>
 }

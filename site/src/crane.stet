@@ -4,8 +4,9 @@ import ./rules/replay { Replay }
 
 const ms_for_a_lift = 1300.0
 
-pub helper crane(replay: Replay) {
-  var last_playhead = Playhead.at(replay, 0)
+// A job that's resumed opens at its latest turn, and a new one acts out any that its labels give.
+pub helper crane(replay: Replay, is_resumed: Bool) {
+  var last_playhead = Playhead.at(replay, if is_resumed { replay.turns() } else { 0 })
 
   // The turn that the player has asked the crane to stop at.
   var hold: Int? = none

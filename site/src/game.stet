@@ -2,28 +2,36 @@
 import extra/undo
 import widgets/toasts
 
+import ./logbook
 import ./rules/bay { BoxId }
 import ./rules/deal { deal }
+import ./rules/job { Job }
 import ./rules/progress { Progress }
 import ./rules/sheet { Sheet }
-import ./rules/ship { Ship }
 import ./words { letter }
 
-pub helper game(chosen: Ship, number: Int) {
-  live puzzle = deal(chosen, number)
-  var history = undo.History<Sheet>.new()
+pub helper game(chosen: Job) {
+  live puzzle = deal(chosen.ship, chosen.number)
 
-  pub var sheet = Sheet(@puzzle.clues.labels)
-  pub var picked: BoxId? = none
-  pub var is_pencil = false
-
-  pub live ship = chosen
+  pub live job = chosen
+  pub live ship = chosen.ship
   pub live clues = @puzzle.clues
+  pub live record = logbook.record_of(chosen)
+  pub live sheet = Sheet.restore(@clues.labels, @record.numbering, @record.notes)
+
   live progress = Progress.of(@puzzle, @sheet.numbering)
   pub live replay = @progress.replay
   pub live standing = @progress.standing
-  pub live can_undo = @history.can_undo()
-  pub live can_redo = @history.can_redo()
+
+  pub var picked: BoxId? = none
+  pub var is_pencil = false
+
+  // The history leads up to `own_sheet`. If another tab has changed the sheet since, Undo would
+  // erase that tab's work, so the history no longer counts.
+  var history = undo.History<Sheet>.new()
+  var own_sheet = @sheet
+  pub live can_undo = @history.can_undo() and @own_sheet == @sheet
+  pub live can_redo = @history.can_redo() and @own_sheet == @sheet
 
   // The picked box, if it could be given the number at which the crane has stopped.
   pub live next_to_unload: BoxId? = {
@@ -85,13 +93,24 @@ pub helper game(chosen: Ship, number: Int) {
 
   pub fn clear() { change_to(Sheet(@clues.labels)) }
 
-  pub fn undo() { @history.undo(edit @sheet) }
+  pub fn undo() {
+    if @can_undo and @history.undo(edit @own_sheet) { save() }
+  }
 
-  pub fn redo() { @history.redo(edit @sheet) }
+  pub fn redo() {
+    if @can_redo and @history.redo(edit @own_sheet) { save() }
+  }
 
   fn change_to(next: Sheet) {
     if next == @sheet { return }
+    if @own_sheet != @sheet { @history.clear() }
     @history.record(@sheet)
-    @sheet = next
+    @own_sheet = next
+    save()
+  }
+
+  fn save() {
+    standing_now = Progress.of(@puzzle, @own_sheet.numbering).standing
+    logbook.save(chosen, @own_sheet, standing_now == :finished)
   }
 }

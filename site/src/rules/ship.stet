@@ -1,3 +1,5 @@
+import json { Json }
+
 // The ships, which are the game's levels. A fork is a turn whose own clues leave a choice of boxes,
 // so that the player has to look ahead.
 pub table Ship | title: Str  | stacks: Int | tiers: Int | foresight: u8 | least_forks: Int {
@@ -6,6 +8,8 @@ pub table Ship | title: Str  | stacks: Int | tiers: Int | foresight: u8 | least_
   freighter    | "Freighter" | 4           | 4          | 3             | 6
   leviathan    | "Leviathan" | 5           | 4          | 4             | 8
 }
+
+Ship is Json
 
 pub fn Ship.boxes(self) -> Int { @stacks * @tiers }
 

@@ -1,0 +1,75 @@
+import test_tabs { css, open_tab, wait }
+
+import ./playing { marks_on, solve, stacks_in, tally, write }
+
+with test_tabs
+
+test "numbers and notes are still there after a reload, with the crane where they left it" {
+  tab = open_tab("/")
+  write(tab, "B", 1)
+  tab.click("Pencil")
+  write(tab, "E", 8)
+  tab.reload()
+  expect tally(tab) == "BH.J....." and marks_on(tab, "#plan", "E") == "8"
+  expect stacks_in(tab, "#aboard") == "GDAE||JFC"
+}
+
+test "each job has its own sheet and its own history" {
+  tab = open_tab("/")
+  write(tab, "B", 1)
+  tab.click("Next job")
+  expect tab.texts(css("#job")) == ["Job 2"] and tally(tab) == ".H..C.A.."
+  expect tab.is_disabled("Undo") and tab.texts(css("#ashore")) == ["0 of 9 ashore"]
+  tab.back()
+  expect tally(tab) == "BH.J....."
+}
+
+test "an address names a job, and one that names none opens the latest that was worked on" {
+  tab = open_tab("/?ship=coaster&job=3")
+  expect tab.title() == "Coaster job 3 · The Crane Driver's Tally" and tally(tab) == ".L.D...HB..E"
+  write(tab, "C", 1)
+  tab.visit(each("/", "/?ship=canoe&job=1", "/?ship=barge&job=-4"))
+  expect tally(tab) == "CL.D...HB..E"
+}
+
+test "a solved job is counted, stays solved, and is passed over on coming back to its ship" {
+  tab = open_tab("/")
+  solve(tab)
+  tab.click("Clear the sheet")
+  expect tab.texts(css(".ships small")) == ["1 solved", "12 boxes", "16 boxes", "20 boxes"]
+  tab.click(css(".ships a", showing: "Coaster"))
+  tab.click(css(".ships a", showing: "Barge"))
+  expect tab.texts(css("#job")) == ["Job 2"]
+}
+
+test "two tabs share a job's sheet, and Undo in one never erases the other's work" {
+  (first, second) = (open_tab("/"), open_tab("/"))
+  write(first, "B", 1)
+  wait(100ms)
+  write(second, "F", 3)
+  wait(100ms)
+  expect tally(first) == "BHFJ....." and first.is_disabled("Undo")
+  write(first, "C", 5)
+  first.click("Undo")
+  expect tally(first) == "BHFJ....." and first.is_disabled("Undo")
+}
+
+test "work on another job in another tab leaves this one alone" {
+  (first, second) = (open_tab("/"), open_tab("/?ship=coaster&job=3"))
+  write(first, "B", 1)
+  write(second, "C", 1)
+  wait(100ms)
+  expect tally(first) == "BH.J....." and first.is_enabled("Undo")
+}
+
+test "the game goes on if what's saved is damaged, or nothing can be saved" {
+  tab = open_tab("/")
+  damaged = each("\{", `{"records": {"barge-1": {"numbering": [77, 0, 7, 7], "notes": [[-3]]}}}`)
+  tab.store(:local, "crane-drivers-tally", damaged)
+  tab.reload()
+  expect tally(tab) == ".H.J....."
+  tab.set_storage_full(true)
+  write(tab, "B", 1)
+  write(tab, "F", 3)
+  expect tally(tab) == "BHFJ....."
+}
