@@ -5,6 +5,7 @@ import widgets/toasts
 import ./logbook
 import ./rules/bay { BoxId }
 import ./rules/deal { deal }
+import ./rules/hint { Hint, hint_for }
 import ./rules/job { Job }
 import ./rules/progress { Progress }
 import ./rules/sheet { Sheet }
@@ -32,6 +33,10 @@ pub helper game(chosen: Job) {
   var own_sheet = @sheet
   pub live can_undo = @history.can_undo() and @own_sheet == @sheet
   pub live can_redo = @history.can_redo() and @own_sheet == @sheet
+
+  // The hint that made the latest change, if one did.
+  var last_hint: Hint? = none
+  pub live hint = if @own_sheet == @sheet { @last_hint } else { none }
 
   // The picked box, if it could be given the number at which the crane has stopped.
   pub live next_to_unload: BoxId? = {
@@ -91,6 +96,19 @@ pub helper game(chosen: Job) {
     change_to(next)
   }
 
+  pub fn take_hint() {
+    hint_now = hint_for(@puzzle, @sheet.numbering) else return
+    var next = copy @sheet
+    match hint_now {
+      :rub_out(box, _) => next.erase(box)
+      :write(box, turn, _) => next.write(box, turn)
+    }
+
+    change_to(next)
+    @picked = hint_now.box()
+    @last_hint = hint_now
+  }
+
   pub fn clear() { change_to(Sheet(@clues.labels)) }
 
   pub fn undo() {
@@ -110,6 +128,7 @@ pub helper game(chosen: Job) {
   }
 
   fn save() {
+    @last_hint = none
     standing_now = Progress.of(@puzzle, @own_sheet.numbering).standing
     logbook.save(chosen, @own_sheet, standing_now == :finished)
   }

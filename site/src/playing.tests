@@ -41,7 +41,7 @@ pub fn stacks_in(tab: BrowserTab, drawing: Str) -> Text {
   stacks.join("|")
 }
 
-pub fn radio(tab: BrowserTab) -> Text { tab.texts(css("#radio [role=status]")).join("") }
+pub fn radio(tab: BrowserTab) -> Text { tab.texts(css("#report")).join("") }
 
 pub fn solve(tab: BrowserTab) {
   for (letter, number) in [("B", 1), ("F", 3), ("C", 5), ("G", 6), ("A", 7), ("E", 8), ("D", 9)] {

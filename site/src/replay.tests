@@ -84,3 +84,23 @@ test "one button gives the picked box the next number, in ink, and only once" {
   tab.click("Make B number 1")
   expect tally(tab) == "BH.J....." and tab.is_disabled("Pick number 3")
 }
+
+test "a hint writes the next number and says why, until the next change" {
+  tab = open_tab("/")
+  tab.click("Hint")
+  expect tally(tab) == "BH.J....."
+  expect tab.texts(css("#advice"))
+    == ["Hint: B is number 1, as A or C would jam the crane by turn 2."]
+  write(tab, "F", 3)
+  expect tab.count(css("#advice")) == 0
+}
+
+test "a hint rubs out a mistake first, and can be undone" {
+  tab = open_tab("/")
+  write(tab, "D", 7)
+  tab.click("Hint")
+  expect tab.texts(css("#advice")) == ["Hint: D isn't number 7, so that's rubbed out."]
+  expect tally(tab) == ".H.J....."
+  tab.click("Undo")
+  expect tally(tab) == ".H.J..D.." and tab.count(css("#advice")) == 0
+}

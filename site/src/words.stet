@@ -1,5 +1,6 @@
 // How boxes, notes and lists are written for the player.
 import ./rules/bay { BoxId }
+import ./rules/hint { Hint }
 import ./rules/sheet { Sheet }
 
 // I and O are left out, since they look like numbers.
@@ -21,6 +22,19 @@ pub fn describe_box(sheet: Sheet, box: BoxId) -> Text {
 
   notes = sheet.notes[box]
   if notes.is_empty() { name } else { "{name}, maybe {notes.map(turn => "{turn + 1}").join(", ")}" }
+}
+
+pub fn explain(hint: Hint) -> Text {
+  match hint {
+    :rub_out(box, turn) => "{letter(box)} isn't number {turn + 1}, so that's rubbed out."
+    :write(box, turn, rivals) => {
+      answer = "{letter(box)} is number {turn + 1}"
+      last_jam = rivals.map(rival => rival.jam_turn).max()
+        else return "{answer}, as no other box fits that turn."
+      names = rivals.map(rival => "{letter(rival.box)}").join(" or ")
+      "{answer}, as {names} would jam the crane by turn {last_jam + 1}."
+    }
+  }
 }
 
 // Lays a box's notes out in up to three lines, so that all of them fit on it.

@@ -1,5 +1,7 @@
 #radio { display: flex; flex-wrap: wrap; align-items: center; gap: 8px 12px; min-height: 62px; padding: 6px 12px }
-p { flex: 1 1 14rem; margin: 0; font-size: 0.92rem; line-height: 1.35 }
+[role="status"] { flex: 1 1 14rem }
+p { margin: 0; font-size: 0.9rem; line-height: 1.35 }
+#advice { color: var(--ink) }
 .row { flex-wrap: nowrap; margin-left: auto; --gap: 6px }
 .primary { min-width: 10.5rem }
 

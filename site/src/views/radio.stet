@@ -2,7 +2,7 @@
 import icons { Icon }
 
 import ../game { game }
-import ../words { letter, load }
+import ../words { explain, letter, load }
 
 pub view Radio(play: game) {
   <div
@@ -12,9 +12,19 @@ pub view Radio(play: game) {
     class.finished={play.standing == :finished}
   >
     <span class="speaker"><Icon name={icons.radio}/></span>
-    <p role="status"><Report play={play}/></p>
+    <div role="status">
+      <p id="report"><Report play={play}/></p>
+      if play.hint is some(hint) {
+        <p id="advice">"Hint: {explain(hint)}"</p>
+      } else if play.sheet.is_blank() {
+        <p id="advice">
+          "Most labels have washed off. Pick a box, and then its number in the tally."
+        </p>
+      }
+    </div>
     if play.standing != :finished {
       <div class="row">
+        <button on.click={play.take_hint()}><Icon name={icons.lightbulb}/>"Hint"</button>
         <button
           class="primary"
           disabled={play.next_to_unload is none}
