@@ -104,9 +104,8 @@ pub helper game(chosen: Job) {
       :write(box, turn, _) => next.write(box, turn)
     }
 
-    change_to(next)
+    change_to(next, by_hint: hint_now)
     @picked = hint_now.box()
-    @last_hint = hint_now
   }
 
   pub fn clear() { change_to(Sheet(@clues.labels)) }
@@ -119,17 +118,19 @@ pub helper game(chosen: Job) {
     if @can_redo and @history.redo(edit @own_sheet) { save() }
   }
 
-  fn change_to(next: Sheet) {
+  fn change_to(next: Sheet, by_hint: Hint? = none) {
     if next == @sheet { return }
     if @own_sheet != @sheet { @history.clear() }
     @history.record(@sheet)
     @own_sheet = next
-    save()
+    save(is_new: true, by_hint: by_hint)
   }
 
-  fn save() {
-    @last_hint = none
-    standing_now = Progress.of(@puzzle, @own_sheet.numbering).standing
-    logbook.save(chosen, @own_sheet, standing_now == :finished)
+  // Going back to a jam by Undo or Redo doesn't count as another.
+  fn save(is_new: Bool = false, by_hint: Hint? = none) {
+    after = Progress.of(@puzzle, @own_sheet.numbering).standing
+    is_jam = is_new and after.is_jam() and not @standing.is_jam()
+    @last_hint = by_hint
+    logbook.save(chosen, @own_sheet, after == :finished, is_jam, by_hint is not none)
   }
 }

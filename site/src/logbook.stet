@@ -7,9 +7,18 @@ import ./rules/job { Job }
 import ./rules/sheet { Sheet }
 import ./rules/ship { Ship }
 
-// A job stays solved even if its sheet is cleared afterward.
-pub data Record { numbering: Numbering = [], notes: List<List<Int>> = [], is_solved: Bool = false }
+// A job stays solved even if its sheet is cleared afterward, and `jams` and `hints` stop counting.
+pub data Record {
+  numbering: Numbering = [],
+  notes: List<List<Int>> = [],
+  jams: Int = 0,
+  hints: Int = 0,
+  is_solved: Bool = false,
+}
+
 Record is Json
+
+pub fn Record.is_clean(self) -> Bool { @jams == 0 and @hints == 0 }
 
 data Logbook { records: Map<Text, Record> = Map(), latest: Job = Job {} }
 Logbook is Json
@@ -32,12 +41,17 @@ pub fn first_unsolved(ship: Ship) -> Job {
   job
 }
 
-pub fn save(job: Job, sheet: Sheet, is_solved: Bool) {
+pub fn save(job: Job, sheet: Sheet, is_solved: Bool, is_jam: Bool, is_hint: Bool) {
   @saved.change(logbook => {
     edit record = logbook.records.get_or_insert(job.name(), Record {})
     record.numbering = sheet.numbering
     record.notes = sheet.notes
-    record.is_solved = record.is_solved or is_solved
+    if not record.is_solved {
+      if is_jam { record.jams += 1 }
+      if is_hint { record.hints += 1 }
+      record.is_solved = is_solved
+    }
+
     logbook.latest = job
   })
 }

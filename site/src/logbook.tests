@@ -1,4 +1,4 @@
-import test_tabs { css, open_tab, wait }
+import test_tabs { BrowserTab, css, open_tab, wait }
 
 import ./playing { marks_on, solve, stacks_in, tally, write }
 
@@ -72,4 +72,34 @@ test "the game goes on if what's saved is damaged, or nothing can be saved" {
   write(tab, "B", 1)
   write(tab, "F", 3)
   expect tally(tab) == "BHFJ....."
+}
+
+fn certificate(tab: BrowserTab) -> List<Text> {
+  tab.texts(css("#certificate .stamp, #certificate p"))
+}
+
+test "a job done without a slip is stamped clean once the crane is through, and leads to the next" {
+  tab = open_tab("/")
+  solve(tab)
+  expect certificate(tab).is_empty()
+  tab.click("Skip to the latest turn")
+  expect certificate(tab)
+    == ["Clean tally", "9 boxes ashore and 6 moved aside, with no jams and no hints."]
+  tab.click("On to job 2")
+  expect tab.texts(css("#job")) == ["Job 2"] and certificate(tab).is_empty()
+}
+
+test "jams and hints are counted through Undo and a reload, and only until the job is solved" {
+  tab = open_tab("/")
+  write(tab, "G", 1)
+  for button in ["Undo", "Redo", "Undo"] { tab.click(button) }
+  write(tab, "A", 1)
+  tab.click("Hint")
+  tab.reload()
+  solve(tab)
+  write(tab, "A", 1)
+  tab.click("Undo")
+  tab.click("Skip to the latest turn")
+  expect certificate(tab)
+    == ["Tally agreed", "9 boxes ashore and 6 moved aside, with 2 jams and 1 hint."]
 }

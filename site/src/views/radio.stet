@@ -32,6 +32,8 @@ pub view Radio(play: game) {
         >
           if play.next_to_unload is some(box) {
             "Make {letter(box)} number {play.replay.turns() + 1}"
+          } else if play.standing.is_jam() {
+            "Jammed"
           } else {
             "Pick number {play.replay.turns() + 1}"
           }

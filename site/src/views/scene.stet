@@ -4,6 +4,7 @@ import icons { Icon }
 import ../crane { crane }
 import ../game { game }
 import ./container { Container, Stacks }
+import ./finish { Bunting, Certificate }
 import ./harbor { Harbor }
 import ./plan { Tool }
 import ./scenery { Backdrop, Gantry, Hoist, Hull, Quay, Truck }
@@ -14,6 +15,7 @@ pub view Scene(play: game, gantry: crane) {
   live harbor = Harbor.of(play.ship)
   live pose = @harbor.pose(play.replay, gantry.playhead)
 
+  is_over = play.standing == :finished and gantry.is_caught_up
   top = @harbor.boom_y - 64.0
 
   <section id="scene" aria-label="The crane's replay">
@@ -39,8 +41,10 @@ pub view Scene(play: game, gantry: crane) {
       if @pose.lifted is some((box, point)) {
         <g id="lifted"><Container play={play} box={box} x={point.x} y={point.y}/></g>
       }
+      if is_over { <Bunting harbor={@harbor}/> }
       <Hoist harbor={@harbor} spreader={@pose.spreader}/>
     </svg>
+    if is_over { <Certificate play={play}/> }
     <Transport play={play} gantry={gantry}/>
   </section>
 }
