@@ -35,6 +35,6 @@ view Desk(job: Job) {
     <Plan play={@play}/>
     <Tools play={@play}/>
     <Tally play={@play}/>
-    <Strip play={@play}/>
+    <Strip play={@play} gantry={@gantry}/>
   </main>
 }

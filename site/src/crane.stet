@@ -39,7 +39,7 @@ pub helper crane(replay: Replay, is_resumed: Bool) {
       @last_playhead = Playhead.at(replay, @goal)
     } else if @is_moving {
       // The driver hurries when there's a backlog.
-      haste = min(1.0 + 0.3 * F64(@goal - @playhead.turn - 1), 2.5)
+      haste = min(1.0 + 0.4 * F64(@goal - @playhead.turn - 1), 3.5)
       @last_playhead = @playhead.advanced(replay, haste * ms / ms_for_a_lift)
     }
   }

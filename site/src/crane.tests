@@ -79,3 +79,13 @@ test "with reduced motion, the crane goes straight to the latest turn" {
   wait(100ms)
   expect ashore(tab) == "2 of 9 ashore"
 }
+
+test "a frame of the strip plays just its own turn" {
+  tab = open_tab("/")
+  tab.set_frame_rate(10)
+  solve(tab)
+  tab.click("Watch turn 6")
+  expect stacks_in(tab, "#aboard") == "GDAE||"
+  wait(10s)
+  expect stacks_in(tab, "#aboard") == "|ED|A"
+}

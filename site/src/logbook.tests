@@ -84,7 +84,7 @@ test "a job done without a slip is stamped clean once the crane is through, and 
   expect certificate(tab).is_empty()
   tab.click("Skip to the latest turn")
   expect certificate(tab)
-    == ["Clean tally", "9 boxes ashore and 6 moved aside, with no jams and no hints."]
+    == ["Clean tally", "9 boxes ashore in 15 lifts, with no jams and no hints."]
   tab.click("On to job 2")
   expect tab.texts(css("#job")) == ["Job 2"] and certificate(tab).is_empty()
 }
@@ -100,6 +100,5 @@ test "jams and hints are counted through Undo and a reload, and only until the j
   write(tab, "A", 1)
   tab.click("Undo")
   tab.click("Skip to the latest turn")
-  expect certificate(tab)
-    == ["Tally agreed", "9 boxes ashore and 6 moved aside, with 2 jams and 1 hint."]
+  expect certificate(tab) == ["Tally agreed", "9 boxes ashore in 15 lifts, with 2 jams and 1 hint."]
 }

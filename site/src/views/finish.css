@@ -1,7 +1,7 @@
 #certificate {
   position: absolute;
-  top: 8%;
-  left: 50%;
+  top: 14%;
+  left: max(38%, 10rem);
   display: grid;
   justify-items: center;
   gap: 10px;

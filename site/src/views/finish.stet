@@ -7,13 +7,13 @@ import ./harbor { Harbor }
 import ./masthead { JobLink }
 
 pub view Certificate(play: game) {
+  boxes = play.clues.turns()
+
   <div id="certificate" class="paper">
     <strong class="stamp" class.clean={play.record.is_clean()}>
       if play.record.is_clean() { "Clean tally" } else { "Tally agreed" }
     </strong>
-    <p>
-      "{play.clues.turns()} boxes ashore and {play.clues.log.sum()} moved aside, {summary(play.record)}."
-    </p>
+    <p>"{boxes} boxes ashore in {boxes + play.clues.log.sum()} lifts, {summary(play.record)}."</p>
     if play.job.plus(1) is some(next) {
       <JobLink job={next} class="button primary">
         "On to job {next.number}"<Icon name={icons.arrow_right}/>

@@ -18,3 +18,8 @@ svg { position: absolute; inset: 0; width: 100%; height: 100%; overflow: visible
 }
 
 #ashore { min-width: 6.2em; font: 700 0.85rem var(--font-stencil); text-align: center }
+
+/* In a narrow scene the quay is too small for the controls, but there's sky to spare. */
+@media (width < 1100px) {
+  .transport { inset: 6px auto auto 6px }
+}

@@ -28,7 +28,7 @@
 .beacon { fill: #ff4d3a }
 
 #hoist { pointer-events: none }
-.floodlight { fill: light-dark(transparent, #ffe9a814) }
+.lamp { stop-color: light-dark(transparent, #ffe9a8) }
 .cables { stroke: light-dark(#2b333b, #aab6c1); stroke-width: 2.5 }
 .trolley { fill: light-dark(#2b333b, #7e8b97) }
 .glass { fill: light-dark(#a5d6e8, #ffdf8a) }

@@ -86,7 +86,11 @@ pub view Hoist(harbor: Harbor, spreader: Point) {
   drop = spreader.y - harbor.boom_y
 
   <g id="hoist" transform="translate({spreader.x} {harbor.boom_y})">
-    <path class="floodlight" d="M40 16h20l90 {-harbor.boom_y - 16.0}h-200z"/>
+    <linearGradient id="beam" x2="0" y2="1">
+      <stop class="lamp" stop-opacity="0.22"/>
+      <stop class="lamp" offset="1" stop-opacity="0"/>
+    </linearGradient>
+    <path fill="url(#beam)" d="M40 16h20l90 {-harbor.boom_y - 16.0}h-200z"/>
     <path class="cables" d="M30 12V{drop - 14.0}M70 12V{drop - 14.0}"/>
     <rect class="trolley" x="14" y="2" width="112" height="13" rx="3"/>
     <path class="cab" d="M104 15h40v34h-30l-10-12z"/>

@@ -11,6 +11,8 @@
 
 .frame { flex: none; display: grid; justify-items: center; gap: 2px; margin: 0; padding: 5px 10px }
 .frame header { display: flex; align-items: center; justify-content: space-between; width: 100%; font: 700 0.9rem/22px var(--font-stencil) }
+header button { display: flex; align-items: center; gap: 5px; width: auto; padding: 0; font: inherit; opacity: 1 }
+header button:enabled:hover { color: var(--primary-text) }
 .frame p { min-height: 1.5em; margin: 0; color: var(--muted-foreground); font-size: 0.78rem }
 .bay { height: 118px; overflow: visible }
 .floor { stroke: var(--muted-foreground); stroke-width: 5; stroke-linecap: round }

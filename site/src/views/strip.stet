@@ -1,4 +1,8 @@
 // The strip of bays, with a frame for each turn. It fills in as far as the crane can get.
+import icons { Icon }
+import page
+
+import ../crane { crane }
 import ../game { game }
 import ../rules/bay { Bay }
 import ../rules/lifts { Lift, lifts_for }
@@ -6,11 +10,18 @@ import ../words { letter }
 import ./container { Stacks, bay_width, box_height, box_width, stack_x, tier_y }
 import ./tally { Strokes }
 
-pub view Strip(play: game) {
+pub view Strip(play: game, gantry: crane) {
+  task keep_latest_in_view {
+    restart on play.replay.turns()
+
+    await next_draw()
+    scroll_to_frame(min(play.replay.turns(), play.clues.turns() - 1))
+  }
+
   <ol id="strip" aria-label="The bay before each turn">
     for turn in 0..play.clues.turns() {
       if play.replay.bays.get(turn) is some(bay) {
-        <Frame play={play} turn={turn} bay={bay}/>
+        <Frame play={play} turn={turn} bay={bay} on.watch={gantry.show(turn, turn + 1)}/>
       } else {
         <li class="frame unknown">
           <header>"Turn {turn + 1}"</header>
@@ -24,7 +35,17 @@ pub view Strip(play: game) {
   </ol>
 }
 
-view Frame(play: game, turn: Int, bay: Bay) {
+// This scrolls only the strip, and never the page. The frame ends up right of center, since the
+// turns before it matter more than the empty ones after it.
+fn scroll_to_frame(turn: Int) {
+  strip = page.rect("#strip") else return
+  first = page.rect("#frame-1") else return
+  frame = page.rect("#frame-{turn + 1}") else return
+  left = frame.x - first.x - 0.75 * (strip.width - frame.width)
+  Window.scroll("strip", left.to_int_clamped(0, 100_000), 0)
+}
+
+view Frame(play: game, turn: Int, bay: Bay, on.watch) {
   is_next = turn == play.replay.turns()
   lifts = if play.replay.order.get(turn) is some(box) { lifts_for(bay, box) } else { [] }
   width = bay_width(bay.stacks.size) + 16.0
@@ -36,7 +57,18 @@ view Frame(play: game, turn: Int, bay: Bay) {
     class.next={is_next}
     class.jam={is_next and play.standing.is_jam()}
   >
-    <header>"Turn {turn + 1}" <Strokes count={play.clues.log[turn]}/></header>
+    <header>
+      <button
+        class="plain"
+        aria-label="Watch turn {turn + 1}"
+        disabled={is_next}
+        on.click={on.watch()}
+      >
+        "Turn {turn + 1}"
+        if not is_next { <Icon name={icons.circle_play}/> }
+      </button>
+      <Strokes count={play.clues.log[turn]}/>
+    </header>
     <svg
       class="bay"
       viewBox="-8 {8.0 - height} {width} {height}"

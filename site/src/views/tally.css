@@ -8,11 +8,11 @@
   text-transform: uppercase;
 }
 
-.columns-of-turns { flex: 1; display: grid; grid-template-columns: repeat(auto-fit, minmax(44px, 1fr)); gap: 4px }
+.columns-of-turns { flex: 1; display: grid; grid-template-columns: repeat(auto-fit, minmax(34px, 1fr)); gap: 4px }
 
 .entry {
+  grid-template-columns: minmax(0, 1fr);
   justify-items: center;
-  justify-content: stretch;
   gap: 0;
   padding: 2px 0;
   border: 1px solid var(--rule);
@@ -21,12 +21,14 @@
 }
 .entry:hover { border-color: var(--foreground) }
 .pencil .entry:not(.labelled) { border-style: dashed }
+.entry.next { border-color: var(--yellow); box-shadow: 0 0 0 2px var(--yellow) }
+.entry.jam { border-color: var(--bad); box-shadow: 0 0 0 2px var(--bad) }
 .noted { background: light-dark(#f7edc8, #45412c) }
 
 .turn { min-width: 30px; color: var(--ink); font: italic 700 1.25rem/24px var(--font-hand); text-align: center }
 .labelled .turn { border-radius: 4px; background: light-dark(#13202b, #05090d); color: white; font: 700 1.15rem/24px var(--font-stencil) }
 
-.strokes { width: 44px; height: 22px }
+.strokes { width: 44px; max-width: 100%; height: 22px }
 .strokes path { stroke: var(--foreground); stroke-width: 2.6; stroke-linecap: round }
 .strokes text { fill: var(--muted-foreground); font: italic 15px var(--font-hand); text-anchor: middle }
 
@@ -43,6 +45,8 @@
 .vacant { border: 1px dashed var(--muted-foreground); background: none; opacity: 0.6 }
 
 @media (width < 520px) {
-  #tally { gap: 6px; padding-left: 8px }
-  .headings { font-size: 0.7rem; letter-spacing: 0 }
+  #tally { padding: 6px }
+  .headings { display: none }
+  .columns-of-turns { grid-template-columns: repeat(auto-fit, minmax(32px, 1fr)); gap: 6px 3px }
+  .turn, .holder { width: 26px; min-width: 0 }
 }

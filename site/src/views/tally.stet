@@ -25,6 +25,8 @@ view Entry(play: game, turn: Int) {
     id="number-{turn + 1}"
     class="plain entry"
     class.labelled={is_label}
+    class.next={turn == play.replay.turns()}
+    class.jam={turn == play.replay.turns() and play.standing.is_jam()}
     class.noted={play.picked is some(box) and play.sheet.notes[box].has(turn)}
     aria-label="Number {turn + 1}: {moved} moved, {holder_name}"
     on.click={play.press_number(turn)}
