@@ -4,6 +4,7 @@ import widgets/tooltips
 
 import ./crane { crane }
 import ./game { game }
+import ./keyboard { keyboard }
 import ./logbook
 import ./rules/job { Job }
 import ./views/masthead { Masthead }
@@ -19,7 +20,6 @@ view Page() at "/" {
   live job = Job.parse(router.query("ship") else "", router.query("job") else "") else @resumed
 
   <title>"{@job.ship.title} job {@job.number} · The Crane Driver's Tally"</title>
-  <Masthead job={@job}/>
   <Desk key={@job.name()} job={@job}/>
   <toasts.ToastList/>
   <tooltips.Tooltips/>
@@ -28,13 +28,17 @@ view Page() at "/" {
 view Desk(job: Job) {
   live play = game(job)
   live gantry = crane(@play.replay, not @play.sheet.is_blank())
+  live keys = keyboard(@play, @gantry)
 
-  <main>
-    <Scene play={@play} gantry={@gantry}/>
-    <Radio play={@play}/>
-    <Plan play={@play}/>
-    <Tools play={@play}/>
-    <Tally play={@play}/>
-    <Strip play={@play} gantry={@gantry}/>
-  </main>
+  <div on.keydown={@keys.press(event)} on.pointerdown={@keys.finish_number()}>
+    <Masthead job={job}/>
+    <main>
+      <Scene play={@play} gantry={@gantry}/>
+      <Radio play={@play}/>
+      <Plan play={@play}/>
+      <Tools play={@play}/>
+      <Tally play={@play}/>
+      <Strip play={@play} gantry={@gantry}/>
+    </main>
+  </div>
 }

@@ -35,6 +35,7 @@ pub view Stacks(play: game, bay: Bay, takes_focus: Bool = false) {
 
 pub view Container(play: game, box: BoxId, x: F64, y: F64, takes_focus: Bool = false) {
   <g
+    id={if takes_focus { "box-{box}" }}
     class="box paint-{box}"
     transform="translate({x} {y})"
     role="button"
@@ -42,7 +43,12 @@ pub view Container(play: game, box: BoxId, x: F64, y: F64, takes_focus: Bool = f
     aria-label={describe_box(play.sheet, box)}
     aria-pressed={play.picked == box}
     on.click={play.pick(box)}
-    on.keydown.enter.prevent={play.pick(box)}
+    on.dblclick={play.unload_picked()}
+    on.keydown.enter={
+      // Enter on the box that's already picked goes on to the page, which gives it the next number.
+      if play.picked != box { event.stop_propagation() }
+      play.pick(box)
+    }
     on.keydown.space.prevent={play.pick(box)}
   >
     <rect class="steel" x="1" y="1" width="98" height="62" rx="3"/>

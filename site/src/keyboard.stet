@@ -1,0 +1,97 @@
+// Playing by keyboard: a letter picks its box, and digits write a number on it.
+import widgets/shortcuts { Command }
+
+import ./crane { crane }
+import ./game { game }
+import ./words { letter }
+
+const wait_for_second_digit = 700ms
+
+pub type Shortcut = pencil | erase | unpick | undo | redo | back | forward | hint
+
+pub const commands: List<Command<Shortcut>> = [
+  Command { id: :pencil, label: "Switch between ink and pencil", keys: "." },
+  Command { id: :erase, label: "Rub out", keys: "backspace" },
+  Command { id: :unpick, label: "Let go of the box", keys: "escape" },
+  Command { id: :undo, label: "Undo", keys: "mod+z" },
+  Command { id: :redo, label: "Redo", keys: "mod+shift+z" },
+  Command { id: :back, label: "Replay back a turn", keys: "[" },
+  Command { id: :forward, label: "Replay forward a turn", keys: "]" },
+  Command { id: :hint, label: "Hint", keys: "!" },
+]
+
+pub helper keyboard(play: game, gantry: crane) {
+  var listener = shortcuts.Listener()
+
+  // A digit that may turn out to begin a longer number. Writing it at once would take that number
+  // away from the box that has it.
+  var first_digit: Int? = none
+
+  pub fn press(key: KeyEvent) {
+    is_plain = not (key.ctrl or key.meta or key.alt)
+    if is_plain and key.key.parse_digits(10) is some(digit) {
+      if not key.repeat { type_digit(digit) }
+      return
+    }
+
+    // Some keyboards need Shift for their digits.
+    if key.key == "Shift" { return }
+    was_typing = @first_digit is not none
+    finish_number()
+    if is_plain and box_named(key.key) is some(box) {
+      play.pick(box)
+      Window.focus("box-{box}")
+    } else if key.key == "Enter" and not Window.find(".box:focus", "id").is_empty() {
+      if not was_typing { play.unload_picked() }
+    } else if @listener.press(key, commands) is some(shortcut) {
+      run(shortcut)
+    }
+  }
+
+  // Anything else that the player does ends the number that they were typing.
+  pub fn finish_number() {
+    number = @first_digit.take() else return
+    play.press_number(number - 1)
+  }
+
+  fn type_digit(digit: Int) {
+    if @first_digit is some(tens) and 10 * tens + digit <= play.clues.turns() {
+      @first_digit = none
+      play.press_number(10 * tens + digit - 1)
+      return
+    }
+
+    finish_number()
+    if digit == 0 { return }
+    @first_digit = digit
+    if 10 * digit <= play.clues.turns() { finish_soon() } else { finish_number() }
+  }
+
+  action finish_soon() {
+    restart if running
+
+    await sleep(wait_for_second_digit)
+    finish_number()
+  }
+
+  fn box_named(key: Str) -> Int? {
+    for box in 0..play.clues.turns() {
+      if letter(box) == key.upper_ascii() { return box }
+    }
+
+    none
+  }
+
+  fn run(shortcut: Shortcut) {
+    match shortcut {
+      :pencil => play.use_pencil(not play.is_pencil)
+      :erase => play.erase()
+      :unpick => play.pick(none)
+      :undo => play.undo()
+      :redo => play.redo()
+      :back => gantry.step_back()
+      :forward => gantry.step_forward()
+      :hint => play.take_hint()
+    }
+  }
+}

@@ -1,0 +1,64 @@
+import test_tabs { BrowserTab, css, open_tab, wait }
+
+import ./playing { box_in, marks_on, pick, tally }
+
+with test_tabs
+
+const coaster = "/?ship=coaster&job=3"
+
+fn press_all(tab: BrowserTab, keys: Str) {
+  for key in keys.words() { tab.press(key) }
+}
+
+test "a letter and a digit write a number, and Enter writes the next one" {
+  tab = open_tab("/")
+  press_all(tab, "d 9 b enter enter f enter")
+  expect tally(tab) == "BHFJ....D"
+  press_all(tab, "backspace")
+  expect tally(tab) == "BH.J....D"
+  press_all(tab, "ctrl+z . a 7 0 z escape 5")
+  expect tally(tab) == "BHFJ....D" and marks_on(tab, "#plan", "A") == "7"
+}
+
+test "the first digit of a longer number doesn't take that number from its box" {
+  tab = open_tab(coaster)
+  press_all(tab, "c 1 a 1 0")
+  wait(2s)
+  expect tally(tab) == "CL.D...HBA.E"
+}
+
+test "a lone 1 goes on its own box, whatever ends it" {
+  tab = open_tab(coaster)
+  press_all(tab, "c 1")
+  match each("pause", "enter", "click") {
+    "pause" => wait(1s)
+    "enter" => tab.press("enter")
+    else => pick(tab, "A")
+  }
+
+  expect tally(tab) == "CL.D...HB..E"
+}
+
+test "Enter on a box that isn't picked only picks it" {
+  tab = open_tab("/")
+  pick(tab, "A")
+  tab.press_in(box_in("#plan", "B"), "enter")
+  expect tally(tab) == ".H.J....." and tab.is_enabled("Make B number 1")
+}
+
+test "a double click gives a box the next number, unless it has already left" {
+  tab = open_tab("/")
+  tab.double_click(box_in("#aboard", "B"))
+  tab.double_click(box_in("#plan", "B"))
+  expect tally(tab) == "BH.J....."
+}
+
+test "keys work after changing jobs, and ask for hints and step the replay" {
+  tab = open_tab("/?ship=barge&job=2")
+  tab.click("Previous job")
+  press_all(tab, "!")
+  wait(5s)
+  press_all(tab, "[ [ ]")
+  wait(5s)
+  expect tally(tab) == "BH.J....." and tab.texts(css("#ashore")) == ["1 of 9 ashore"]
+}
