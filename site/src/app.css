@@ -24,7 +24,7 @@ main :global(#strip) { grid-area: strip }
 @media (width < 900px) {
   main {
     grid-template:
-      "scene" min(72vw, 420px) "radio" "tally" "tools" "strip" "plan" 260px / minmax(0, 1fr);
+      "scene" min(72vw, 420px) "radio" "tally" "tools" "strip" "plan" 290px / minmax(0, 1fr);
     height: auto;
     padding: 8px;
   }

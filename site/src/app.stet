@@ -7,6 +7,7 @@ import ./game { game }
 import ./keyboard { keyboard }
 import ./logbook
 import ./rules/job { Job }
+import ./views/help { Help }
 import ./views/masthead { Masthead }
 import ./views/plan { Plan, Tools }
 import ./views/radio { Radio }
@@ -26,12 +27,13 @@ view Page() at "/" {
 }
 
 view Desk(job: Job) {
+  var is_helping = false
   live play = game(job)
   live gantry = crane(@play.replay, not @play.sheet.is_blank())
   live keys = keyboard(@play, @gantry)
 
   <div on.keydown={@keys.press(event)} on.pointerdown={@keys.finish_number()}>
-    <Masthead job={job}/>
+    <Masthead job={job} on.help={@is_helping = true}/>
     <main>
       <Scene play={@play} gantry={@gantry}/>
       <Radio play={@play}/>
@@ -40,5 +42,6 @@ view Desk(job: Job) {
       <Tally play={@play}/>
       <Strip play={@play} gantry={@gantry}/>
     </main>
+    if @is_helping { <Help on.close={@is_helping = false}/> }
   </div>
 }

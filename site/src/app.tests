@@ -70,3 +70,21 @@ test "every change can be undone and redone, even clearing the sheet" {
   press_number(tab, 5)
   expect tab.is_disabled("Redo")
 }
+
+test "the help's pictures show what its captions say, and keys don't reach the game behind it" {
+  tab = open_tab("/")
+  tab.click("How to play")
+  landings =
+    ["A", "B"].map(box => tab.attribute(css(".example .ghost-box", text: box), "transform"))
+  expect landings == [some("translate(108 -128)"), some("translate(216 -128)")]
+  for key in ["b", "1"] { tab.press(key) }
+  tab.click("To the crane")
+  expect tab.count(css("dialog")) == 0 and tally(tab) == ".H.J....."
+}
+
+test "nothing panics when the page is used at random" {
+  set_time_limit(120s)
+  tab = open_tab(each("/", "/?ship=coaster&job=3"))
+  tab.set_frame_rate(10)
+  tab.run_random_steps(60)
+}

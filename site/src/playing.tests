@@ -26,7 +26,7 @@ pub fn tally(tab: BrowserTab) -> Text {
 
 // All that's written on a box, after its letter.
 pub fn marks_on(tab: BrowserTab, drawing: Str, letter: Str) -> Text {
-  tab.texts(css("{drawing} .box[aria-label^='Box {letter}'] g text")).join(" ")
+  tab.texts(css("{drawing} .box[aria-label^='Box {letter}'] text:not(.letter)")).join(" ")
 }
 
 // The letters of each stack from the bottom up, with a bar between stacks.

@@ -36,7 +36,7 @@ pub view Stacks(play: game, bay: Bay, takes_focus: Bool = false) {
 pub view Container(play: game, box: BoxId, x: F64, y: F64, takes_focus: Bool = false) {
   <g
     id={if takes_focus { "box-{box}" }}
-    class="box paint-{box}"
+    class="box"
     transform="translate({x} {y})"
     role="button"
     tabindex={if takes_focus { 0 } else { -1 }}
@@ -51,10 +51,7 @@ pub view Container(play: game, box: BoxId, x: F64, y: F64, takes_focus: Bool = f
     }
     on.keydown.space.prevent={play.pick(box)}
   >
-    <rect class="steel" x="1" y="1" width="98" height="62" rx="3"/>
-    <path class="ribs" d="M37 8v48M48 8v48M59 8v48M70 8v48M81 8v48M92 8v48"/>
-    <path class="door" d="M4 1h25v62H4a3 3 0 0 1-3-3V4a3 3 0 0 1 3-3"/>
-    <text class="letter" x="15.5" y="32">{letter(box)}</text>
+    <Paintwork box={box}/>
     if play.sheet.turn_of(box) is some(turn) {
       <g class={if play.sheet.is_labelled(box) { "label" } else { "answer" }}>
         <rect x="37" y="11" width="54" height="42" rx="4"/>
@@ -66,6 +63,15 @@ pub view Container(play: game, box: BoxId, x: F64, y: F64, takes_focus: Bool = f
     for _ in 0..2 {
       <rect class="ring" x="3" y="3" width="94" height="58" rx="3"/>
     }
+  </g>
+}
+
+pub view Paintwork(box: BoxId) {
+  <g class="paint-{box}">
+    <rect class="steel" x="1" y="1" width="98" height="62" rx="3"/>
+    <path class="ribs" d="M37 8v48M48 8v48M59 8v48M70 8v48M81 8v48M92 8v48"/>
+    <path class="door" d="M4 1h25v62H4a3 3 0 0 1-3-3V4a3 3 0 0 1 3-3"/>
+    <text class="letter" x="15.5" y="32">{letter(box)}</text>
   </g>
 }
 

@@ -37,12 +37,21 @@ nav a:focus-visible { outline: 2px solid white; outline-offset: -2px }
 #job { min-width: 4.2em; font: 700 1rem var(--font-stencil); text-align: center }
 .tick { margin-left: 0.3em; color: #6fd69b }
 
+.help-button { display: flex; align-items: center; gap: 6px; width: auto; padding: 6px 12px; border-radius: 6px; background: var(--yellow); color: #101c27; font-weight: 600 }
+.help-button:focus-visible { outline: 2px solid white }
+
+@media (width < 1100px) {
+  .help-button { padding: 8px }
+  .help-button span { display: none }
+}
+
 @media (width < 900px) {
   header { gap: 0; padding-inline: 8px }
-  h1 { gap: 2px; font-size: clamp(0.75rem, 3.5vw, 1.2rem); letter-spacing: 0.02em }
+  h1 { gap: 2px; font-size: clamp(0.75rem, 3.3vw, 1.2rem); letter-spacing: 0.02em }
   h1 img { width: 28px }
   .ships { order: 1; width: 100% }
   .ships a { flex: 1; height: 44px; padding-inline: 4px }
   .jobs { height: 44px }
+  .jobs a, .no-job { width: 26px }
   #job { min-width: 0 }
 }

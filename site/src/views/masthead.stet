@@ -5,7 +5,7 @@ import ../logbook
 import ../rules/job { Job }
 import ../rules/ship { Ship }
 
-pub view Masthead(job: Job) {
+pub view Masthead(job: Job, on.help) {
   <header>
     <h1><img src="/icon.svg" alt=""/>"The Crane Driver's Tally"</h1>
     <nav class="ships" aria-label="Ships">
@@ -23,6 +23,9 @@ pub view Masthead(job: Job) {
       </span>
       <JobLink job={job.plus(1)} aria-label="Next job"><Icon name={icons.chevron_right}/></JobLink>
     </nav>
+    <button class="plain help-button" aria-label="How to play" on.click={on.help()}>
+      <Icon name={icons.circle_question_mark}/><span>"How to play"</span>
+    </button>
   </header>
 }
 

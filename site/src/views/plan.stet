@@ -22,6 +22,7 @@ pub view Plan(play: game) {
       <path class="hold" d="M-9 {-height}V7H{width + 9.0}V{-height}"/>
       <Stacks play={play} bay={start} takes_focus={true}/>
     </svg>
+    <p>"Boxes in the way go to the shortest other stack. Ties go left."</p>
   </section>
 }
 

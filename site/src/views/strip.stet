@@ -93,7 +93,7 @@ view Frame(play: game, turn: Int, bay: Bay, on.watch) {
 }
 
 // A blocker has an outline where it will land, and the box that leaves has an arrow.
-view Outcome(lift: Lift) {
+pub view Outcome(lift: Lift) {
   if lift.to is some(to) {
     <g
       class="ghost-box paint-{lift.box}"
