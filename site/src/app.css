@@ -1,15 +1,14 @@
 main {
   display: grid;
   grid-template:
-    "scene plan" minmax(300px, 1fr)
+    "scene plan" minmax(270px, 1fr)
     "radio tools" auto
     "tally tally" auto
-    "strip strip" auto
+    "strip strip" max-content
     / minmax(0, 1fr) clamp(310px, 31%, 460px);
   gap: 10px;
   max-width: 1500px;
-  height: min(100dvh - 52px, 1000px);
-  min-height: 660px;
+  min-height: min(100dvh - 52px, 1000px);
   margin-inline: auto;
   padding: 10px 16px 2px;
 }
@@ -25,7 +24,7 @@ main :global(#strip) { grid-area: strip }
   main {
     grid-template:
       "scene" min(72vw, 420px) "radio" "tally" "tools" "strip" "plan" 290px / minmax(0, 1fr);
-    height: auto;
+    min-height: 0;
     padding: 8px;
   }
 }

@@ -11,6 +11,9 @@ test "the biggest ship fits a phone, a tablet and a laptop, with the latest fram
   tab.click("Skip to the latest turn")
   expect not tab.overflows_horizontally(css("html"))
 
+  (caption, card) = (tab.bounding_box(css("#frame-1 p")), tab.bounding_box(css("#frame-1")))
+  expect caption.y + caption.height <= card.y + card.height
+
   controls = tab.bounding_box(css(".transport"))
   expect not tab.bounding_boxes(css("#aboard .box")).any(box => box.overlaps(controls))
   expect becomes_true(10s, () => {

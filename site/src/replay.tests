@@ -38,10 +38,11 @@ test "the replay goes as far as the numbers do, labels included, and no further"
   write(tab, "C", 5)
   expect tab.count(css("#strip .bay")) == 1
   expect radio(tab)
-    == "Which box is number 1? The log says it had nothing on top when its turn came."
+    == "Which box is number 1? The tally says it had nothing on top when its turn came."
   write(tab, "B", 1)
   expect tab.count(css("#strip .bay")) == 3
-  expect radio(tab) == "Which box is number 3? The log says it had 1 box on top when its turn came."
+  expect radio(tab)
+    == "Which box is number 3? The tally says it had 1 box on top when its turn came."
   write(tab, "F", 3)
   expect tab.count(css("#strip .bay")) == 6
 }
@@ -49,11 +50,11 @@ test "the replay goes as far as the numbers do, labels included, and no further"
 test "a number that doesn't match the log jams the crane" {
   tab = open_tab("/")
   write(tab, "G", 1)
-  expect radio(tab) == "Jammed on turn 1. G has 2 boxes on top, but the log calls for 0."
+  expect radio(tab) == "Jammed on turn 1. G has 2 boxes on top, but the tally calls for 0."
   expect tab.texts(css("#strip .jam p")) == ["G doesn't tally"]
   write(tab, "A", 1)
   expect radio(tab)
-    == "Jammed on turn 2. H has 2 boxes on top, but the log calls for 1. Its label is right, so an earlier number is wrong."
+    == "Jammed on turn 2. H has 2 boxes on top, but the tally calls for 1. Its label is right, so an earlier number is wrong."
 }
 
 test "a wrong number can leave no box for a later turn" {

@@ -1,3 +1,6 @@
+/* Each stack has its own footing, so that an empty one can still be seen. */
+.footing { stroke: var(--footing, transparent); stroke-width: 5; stroke-linecap: round }
+
 .box { cursor: pointer; outline: none; user-select: none; touch-action: manipulation }
 .steel { fill: var(--paint) }
 .ribs { stroke: #0003; stroke-width: 3; stroke-linecap: round }

@@ -19,7 +19,8 @@ pub fn bay_width(stacks: Int) -> F64 { stack_x(stacks - 1) + box_width }
 // The Tab key stops at the boxes of just one drawing, since it would take an age to cross them all.
 pub view Stacks(play: game, bay: Bay, takes_focus: Bool = false) {
   for stack, boxes in bay.stacks key stack {
-    <g class="pile">
+    <g>
+      <path class="footing" d="M{stack_x(stack) + 4.0} 3h{box_width - 8.0}"/>
       for tier, box in boxes key box {
         <Container
           play={play}

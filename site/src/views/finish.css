@@ -36,3 +36,7 @@ p { margin: 0; font-size: 0.88rem; line-height: 1.35 }
 @media (prefers-reduced-motion: reduce) {
   .stamp, .flag { animation: none }
 }
+
+@media (width < 600px) {
+  #certificate { top: 46px; left: 50% }
+}

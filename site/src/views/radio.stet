@@ -55,7 +55,7 @@ view Report(play: game) {
     }
     :waiting => {
       <b>"Which box is number {number}?"</b>
-      " The log says it had {load(logged)} on top when its turn came."
+      " The tally says it had {load(logged)} on top when its turn came."
     }
     :dead_end => {
       <b>"Jammed on turn {number}."</b>
@@ -64,7 +64,7 @@ view Report(play: game) {
     :mismatch(box) => {
       found = play.replay.last_bay().blockers(box) else panic("a box has only one number")
       <b>"Jammed on turn {number}."</b>
-      " {letter(box)} has {load(found)} on top, but the log calls for {logged}."
+      " {letter(box)} has {load(found)} on top, but the tally calls for {logged}."
       if play.sheet.is_labelled(box) { " Its label is right, so an earlier number is wrong." }
     }
   }

@@ -1,4 +1,5 @@
 #scene {
+  --footing: var(--yellow);
   position: relative;
   overflow: hidden;
   border-radius: 10px;

@@ -14,8 +14,7 @@
 header button { display: flex; align-items: center; gap: 5px; width: auto; padding: 0; font: inherit; opacity: 1 }
 header button:enabled:hover { color: var(--primary-text) }
 .frame p { min-height: 1.5em; margin: 0; color: var(--muted-foreground); font-size: 0.78rem }
-.bay { height: 118px; overflow: visible }
-.floor { stroke: var(--muted-foreground); stroke-width: 5; stroke-linecap: round }
+.bay { height: 118px; overflow: visible; --footing: var(--muted-foreground) }
 
 .next { border-color: var(--yellow); box-shadow: 0 0 0 2px var(--yellow) }
 .next p { color: var(--foreground); font-weight: 600 }

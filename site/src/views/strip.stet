@@ -74,7 +74,6 @@ view Frame(play: game, turn: Int, bay: Bay, on.watch) {
       viewBox="-8 {8.0 - height} {width} {height}"
       style.aspect-ratio="{width} / {height}"
     >
-      <path class="floor" d="M-4 4h{width - 8.0}"/>
       <Stacks play={play} bay={bay}/>
       for lift in lifts key lift.box { <Outcome lift={lift}/> }
     </svg>

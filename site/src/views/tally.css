@@ -47,6 +47,6 @@
 @media (width < 520px) {
   #tally { padding: 6px }
   .headings { display: none }
-  .columns-of-turns { grid-template-columns: repeat(auto-fit, minmax(32px, 1fr)); gap: 6px 3px }
+  .columns-of-turns { grid-template-columns: repeat(auto-fit, minmax(30px, 1fr)); gap: 6px 3px }
   .turn, .holder { width: 26px; min-width: 0 }
 }
