@@ -39,6 +39,11 @@ pub fn Bay.place_of(self, box: BoxId) -> Place? {
 
 // How many boxes are on top of this one, or none if it isn't aboard.
 pub fn Bay.blockers(self, box: BoxId) -> Int? {
+  claim (result is none) == (@place_of(box) is none)
+  claim if result is some(count) {
+    count >= 0 and any stack in @stacks { stack.get(stack.size - 1 - count) == box }
+  }
+
   place = try @place_of(box)
   @stacks[place.stack].size - 1 - place.tier
 }
@@ -102,6 +107,15 @@ pub fn Bay.stages(self, place: Place) -> List<Bay> {
 // The bay once this box has been dug out and taken ashore, or none if it isn't aboard.
 pub fn Bay.without(self, box: BoxId) -> Bay? {
   claim (result is none) == (@place_of(box) is none)
+
+  // The bay is as the last stage had it, but for the top of that box's stack.
+  claim if result is some(after) and @place_of(box) is some(place) {
+    @stages(place).last() is some(dug)
+      and after.stacks.size == dug.stacks.size
+      and every at, stack in dug.stacks {
+        after.stacks[at] == if at == place.stack { stack[..place.tier] } else { stack[..] }
+      }
+  }
 
   // That box leaves, and no other is lost or doubled.
   claim if result is some(after) {

@@ -16,6 +16,14 @@ pub fn Clues.label_count(self) -> Int { @labels.count(label => label is not none
 // The bay after this box leaves on this turn, or none if the clues say that it can't.
 pub fn Clues.step(self, bay: Bay, turn: Int, box: BoxId) -> Bay? {
   require 0 <= turn < @log.size
+  spec agrees_with_labels = every labelled, label in @labels {
+    label is none or (label == box) == (labelled == turn)
+  }
+
+  claim if bay.blockers(box) == @log[turn] and agrees_with_labels { result is not none }
+  claim if result is not none {
+    result == bay.without(box) and (@labels[turn] is none or @labels[turn] == box)
+  }
 
   if bay.blockers(box) != @log[turn] { return none }
   fits_labels = if @labels[turn] is some(label) { label == box } else { not @labels.has(box) }
