@@ -2,18 +2,19 @@ import router
 import widgets/toasts
 import widgets/tooltips
 
-import ./crane { crane }
+import ./crane
 import ./game { game }
 import ./keyboard { keyboard }
 import ./logbook
 import ./rules/job { Job }
 import ./views/help { Help }
 import ./views/masthead { Masthead }
-import ./views/plan { Plan, Tools }
+import ./views/plan { Plan }
 import ./views/radio { Radio }
 import ./views/scene { Scene }
 import ./views/strip { Strip }
 import ./views/tally { Tally }
+import ./views/tools { Tools }
 
 view Page() at "/" {
   // This is read just once, so that work in another tab doesn't change this one's job.
@@ -29,7 +30,7 @@ view Page() at "/" {
 view Desk(job: Job) {
   var is_helping = false
   live play = game(job)
-  live gantry = crane(@play.replay, not @play.sheet.is_blank())
+  live gantry = crane.crane(@play.replay, not @play.sheet.is_blank())
   live keys = keyboard(@play, @gantry)
 
   <div on.keydown={@keys.press(event)} on.pointerdown={@keys.finish_number()}>

@@ -97,15 +97,15 @@ pub helper game(chosen: Job) {
   }
 
   pub fn take_hint() {
-    hint_now = hint_for(@puzzle, @sheet.numbering) else return
+    offer = hint_for(@puzzle, @sheet.numbering) else return
     var next = copy @sheet
-    match hint_now {
+    match offer {
       :rub_out(box, _) => next.erase(box)
       :write(box, turn, _) => next.write(box, turn)
     }
 
-    change_to(next, by_hint: hint_now)
-    @picked = hint_now.box()
+    @picked = offer.box()
+    change_to(next, by_hint: offer)
   }
 
   pub fn clear() { change_to(Sheet(@clues.labels)) }
@@ -118,7 +118,7 @@ pub helper game(chosen: Job) {
     if @can_redo and @history.redo(edit @own_sheet) { save() }
   }
 
-  fn change_to(next: Sheet, by_hint: Hint? = none) {
+  fn change_to(take next: Sheet, take by_hint: Hint? = none) {
     if next == @sheet { return }
     if @own_sheet != @sheet { @history.clear() }
     @history.record(@sheet)
@@ -127,10 +127,16 @@ pub helper game(chosen: Job) {
   }
 
   // Going back to a jam by Undo or Redo doesn't count as another.
-  fn save(is_new: Bool = false, by_hint: Hint? = none) {
+  fn save(is_new: Bool = false, take by_hint: Hint? = none) {
     after = Progress.of(@puzzle, @own_sheet.numbering).standing
     is_jam = is_new and after.is_jam() and not @standing.is_jam()
+    logbook.save(
+      chosen,
+      @own_sheet,
+      after == :finished,
+      is_jam: is_jam,
+      is_hint: by_hint is not none,
+    )
     @last_hint = by_hint
-    logbook.save(chosen, @own_sheet, after == :finished, is_jam, by_hint is not none)
   }
 }

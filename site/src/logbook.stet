@@ -41,7 +41,7 @@ pub fn first_unsolved(ship: Ship) -> Job {
   job
 }
 
-pub fn save(job: Job, sheet: Sheet, is_solved: Bool, is_jam: Bool, is_hint: Bool) {
+pub fn save(job: Job, sheet: Sheet, is_solved: Bool, is_jam: Bool = false, is_hint: Bool = false) {
   @saved.change(logbook => {
     edit record = logbook.records.get_or_insert(job.name(), Record {})
     record.numbering = sheet.numbering

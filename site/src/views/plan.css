@@ -4,6 +4,3 @@ p { margin: 0; color: var(--muted-foreground); font-size: 0.82rem }
 svg + p { text-align: center; text-wrap: balance }
 svg { width: 100%; height: 100%; contain: size }
 .hold { fill: none; stroke: var(--muted-foreground); stroke-width: 4; stroke-linejoin: round; stroke-linecap: round }
-
-#tools { display: flex; flex-wrap: wrap; align-items: center; justify-content: space-between; gap: 8px }
-.edits { display: flex }

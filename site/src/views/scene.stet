@@ -6,8 +6,8 @@ import ../game { game }
 import ./container { Container, Stacks }
 import ./finish { Bunting, Certificate }
 import ./harbor { Harbor }
-import ./plan { Tool }
 import ./scenery { Backdrop, Gantry, Hoist, Hull, Quay, Truck }
+import ./tools { Tool }
 
 const truck_range = 420.0
 

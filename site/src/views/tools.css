@@ -1,0 +1,2 @@
+#tools { display: flex; flex-wrap: wrap; align-items: center; justify-content: space-between; gap: 8px }
+.edits { display: flex }
