@@ -1,6 +1,6 @@
 import test_tabs { css, open_tab }
 
-import ./playing { marks_on, pick, press_number, tally, write }
+import ./playing { box_in, marks_on, pick, press_number, tally, write }
 
 with test_tabs
 
@@ -87,4 +87,17 @@ test "nothing panics when the page is used at random" {
   tab = open_tab(each("/", "/?ship=coaster&job=3"))
   tab.set_frame_rate(10)
   tab.run_random_steps(60)
+}
+
+test "labels, answers and notes are told apart, by eye and by a screen reader" {
+  tab = open_tab("/")
+  write(tab, "C", 5)
+  tab.click("Pencil")
+  write(tab, "A", 7)
+  press_number(tab, 9)
+  expect tab.texts(css("#plan .answer")) == ["5"] and tab.texts(css("#plan .label")) == ["2", "4"]
+  expect ["A", "B", "C", "H"].map(letter => tab.name_of(box_in("#plan", letter)))
+    == ["Box A, maybe 7, 9", "Box B", "Box C, numbered 5", "Box H, labelled 2"]
+  expect tab.texts(css("#tally .noted .turn")) == ["7", "9"]
+  expect tab.name_of(css("#number-6")) == "Number 6: 3 moved, no box yet"
 }

@@ -1,4 +1,4 @@
-import test_tabs { BrowserTab, css, open_blank_tab, open_tab, wait }
+import test_tabs { BrowserTab, becomes_true, css, open_blank_tab, open_tab, wait }
 
 import ./playing { box_in, marks_on, pick, solve, stacks_in, write }
 
@@ -88,4 +88,15 @@ test "a frame of the strip plays just its own turn" {
   expect stacks_in(tab, "#aboard") == "GDAE||"
   wait(10s)
   expect stacks_in(tab, "#aboard") == "|ED|A"
+}
+
+test "a box is drawn in its place until it's grabbed, and on the truck once it's let go" {
+  tab = open_tab("/")
+  write(tab, "B", 1)
+  wait(200ms)
+  expect tab.attribute(box_in("#lifted", "B"), "transform") == "translate(108 -192)"
+  expect becomes_true(
+    2s,
+    () => tab.attribute(css("#lifted .box"), "transform") == "translate(428 -162)",
+  )
 }

@@ -105,3 +105,15 @@ test "a hint rubs out a mistake first, and can be undone" {
   tab.click("Undo")
   expect tally(tab) == ".H.J..D.." and tab.count(css("#advice")) == 0
 }
+
+test "every frame has its turn's strokes, and the tally marks where the crane has stopped" {
+  tab = open_tab("/")
+  write(tab, "B", 1)
+  strokes =
+    List.filled_by(9, turn => tab.count(css("#strip li:nth-child({turn + 1}) .strokes path")))
+  expect strokes == [0, 1, 1, 0, 0, 3, 0, 1, 0]
+  expect tab.texts(css("#strip li:nth-child(4) p")) == ["J to go"]
+  expect tab.texts(css("#tally .next .turn")) == ["3"] and tab.count(css("#tally .jam")) == 0
+  write(tab, "A", 3)
+  expect tab.texts(css("#tally .jam .turn")) == ["4"]
+}

@@ -21,3 +21,13 @@ test "a carried box never jumps, or passes through another" {
     last = pose
   }
 }
+
+test "the loaded truck drives off, and comes back empty" {
+  replay = deal(:barge, 1).solution
+  trucks = [0.0, 0.3, 0.4, 0.8].map(phase => {
+    pose = Harbor.of(:barge).pose(replay, Playhead { order: replay.order, turn: 1, phase })
+    (pose.on_truck, pose.truck_away > 0.5)
+  })
+
+  expect trucks == [(some(1), false), (some(1), true), (none, true), (none, false)]
+}
