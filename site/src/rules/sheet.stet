@@ -11,6 +11,7 @@ pub type Sheet {
 }
   claim @numbering.size == @labels.size and @notes.size == @labels.size
   // A label is never changed or rubbed out.
+  claim every method { @labels == old @labels }
   claim every turn, label in @labels { label is none or @numbering[turn] == label }
   // A box that the player has numbered has no second number.
   claim every turn, box in @numbering {
@@ -52,7 +53,7 @@ pub fn Sheet.is_open(self, box: BoxId, turn: Int) -> Bool {
 
 // Gives the box this turn's number, in place of any that it had. Another box may lose it.
 pub fn Sheet.write(edit self, box: BoxId, turn: Int) {
-  claim @labels == old @labels and @notes == old @notes
+  claim @notes == old @notes
   claim if (old self).is_open(box, turn) {
     every other, was in old @numbering {
       @numbering[other] == if other == turn { some(box) } else if was == box { none } else { was }
