@@ -39,7 +39,7 @@
 .wheel { fill: #c3c9ce; stroke: #171d23; stroke-width: 7 }
 
 @keyframes drift { to { transform: translateX(90px) } }
-@keyframes ripple { to { stroke-dashoffset: -120 } }
+@keyframes ripple { to { transform: translateX(120px) } }
 
 @media (prefers-reduced-motion: reduce) {
   .clouds, .waves { animation: none }
