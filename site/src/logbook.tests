@@ -32,6 +32,31 @@ test "an address names a job, and one that names none opens the latest that was 
   expect tally(tab) == "CL.D...HB..E"
 }
 
+test "a link to any ship's last job still shows the labels that it was released with" {
+  (ship, labels) = each(
+    ("barge", ".B.E..J.."),
+    ("coaster", "LM..KD..C..."),
+    ("freighter", ".N.A...CH...L..M"),
+    ("leviathan", ".G.L...VBH..K.F..M.C"),
+  )
+  expect tally(open_tab("/?ship={ship}&job=9999")) == labels
+}
+
+test "a sheet that the first release saved opens on the same job, with its marks on the same boxes" {
+  tab = open_tab("/")
+  tab.store(
+    :local,
+    "crane-drivers-tally",
+    """
+      \{"records": \{"leviathan-1": \{"numbering": [19, 14, 3], "notes": [[], [5, 9]], "jams": 0,
+      "hints": 0, "is_solved": false}}, "latest": \{"ship": "leviathan", "number": 1}}
+      """,
+  )
+  tab.reload()
+  expect tally(tab) == "VQD.P.CKM....U.AS..." and marks_on(tab, "#plan", "B") == "6,10"
+  expect tab.texts(css("#ashore")) == ["3 of 20 ashore"]
+}
+
 test "a solved job is counted, stays solved, and is passed over on coming back to its ship" {
   tab = open_tab("/")
   solve(tab)
