@@ -25,6 +25,11 @@ pub fn Clues.step(self, bay: Bay, turn: Int, box: BoxId) -> Bay? {
     result == bay.without(box) and (@labels[turn] is none or @labels[turn] == box)
   }
 
+  // No box leaves against the log, or on an open turn when its label says another.
+  claim if result is not none {
+    bay.blockers(box) == @log[turn] and (@labels[turn] is not none or not @labels.has(box))
+  }
+
   if bay.blockers(box) != @log[turn] { return none }
   fits_labels = if @labels[turn] is some(label) { label == box } else { not @labels.has(box) }
   if fits_labels { bay.without(box) } else { none }

@@ -1,6 +1,6 @@
 // How the player's numbers are doing.
 import ./bay { BoxId }
-import ./clues { Numbering }
+import ./clues { Clues, Numbering }
 import ./puzzle { Puzzle, has_one_answer }
 import ./replay { Replay }
 
@@ -10,7 +10,11 @@ part proofs/progress
 // that has it is under the wrong count of blockers.
 pub type Standing = finished | waiting | dead_end | mismatch(BoxId)
 
-pub fn Standing.is_jam(self) -> Bool { self is :dead_end | :mismatch(_) }
+pub fn Standing.is_jam(self) -> Bool {
+  claim result == (self != :finished and self != :waiting)
+
+  self is :dead_end | :mismatch(_)
+}
 
 pub data Progress { replay: Replay, standing: Standing }
 
@@ -20,9 +24,33 @@ spec fn has_no_mistake(puzzle: Puzzle, numbering: Numbering) -> Bool {
   }
 }
 
+spec fn is_reason_for_stop(
+  standing: Standing,
+  replay: Replay,
+  clues: Clues,
+  numbering: Numbering,
+) -> Bool {
+  (turn, bay) = (replay.turns(), replay.last_bay())
+  if turn >= clues.log.size { return standing == :finished }
+
+  is_missing = numbering.get(turn) is some(none)
+  match standing {
+    :finished => false
+    :waiting => is_missing and any box: BoxId { clues.step(bay, turn, box) is not none }
+    :dead_end => is_missing and every box: BoxId { clues.step(bay, turn, box) is none }
+    :mismatch(box) => numbering.get(turn) == some(some(box)) and clues.step(bay, turn, box) is none
+  }
+}
+
 // This goes by the clues alone, and never looks at the solution.
 pub fn Progress.of(puzzle: Puzzle, numbering: Numbering) -> Progress {
   require numbering.size == puzzle.clues.log.size
+
+  // This is the replay that the page draws, so all that `Replay.of` claims has to hold of it.
+  claim result.replay == Replay.of(puzzle.clues, numbering)
+
+  // The driver gives the true reason for stopping where that replay does.
+  claim is_reason_for_stop(result.standing, result.replay, puzzle.clues, numbering)
 
   // The job is finished when the numbers are the original ones, and only then.
   claim (result.standing == :finished)
@@ -30,6 +58,9 @@ pub fn Progress.of(puzzle: Puzzle, numbering: Numbering) -> Progress {
 
   // A player who has made no mistake is never told that the crane is stuck.
   claim if has_no_mistake(puzzle, numbering) { not result.standing.is_jam() }
+
+  // A player who has written every number is never left waiting to hear whether they're right.
+  claim if not numbering.has(none) { result.standing == :finished or result.standing.is_jam() }
 
   replay = Replay.of(puzzle.clues, numbering)
   turn = replay.turns()
