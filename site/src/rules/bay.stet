@@ -92,6 +92,16 @@ pub fn Bay.stages(self, place: Place) -> List<Bay> {
   }
 
   claim every lifts in 1..result.size { result[lifts] == result[lifts - 1].shifted(place.stack) }
+
+  // From one stage to the next, the shortest other stack gains the blocker, and no other changes.
+  claim every lifts in 1..result.size {
+    earlier = result[lifts - 1]
+    every other, boxes in earlier.stacks {
+      gained = if other == earlier.landing(place.stack) { [stack[stack.size - lifts]] } else { [] }
+      other == place.stack or result[lifts].stacks[other] == boxes + gained
+    }
+  }
+
   claim every stage in result {
     every box: BoxId { stage.copies_of(box) == @copies_of(box) }
   }
