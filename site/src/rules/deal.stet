@@ -17,6 +17,9 @@ type Draft { clues: Clues, solution: Replay }
 // The same ship and number always give the same puzzle. A shuffled order usually needs about half
 // of its labels, so this swaps turns until the order needs fewer, and has enough to think about.
 pub fn deal(ship: Ship, number: Int) -> Puzzle {
+  // The help tells the player how far they'll need to look ahead on each ship.
+  claim result.foresight == ship.foresight
+
   var rng = random.stream(number, Int(ship))
   loop {
     var order = List.filled_by(ship.boxes(), box => box)

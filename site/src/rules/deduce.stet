@@ -6,6 +6,30 @@ import ./replay { Replay }
 
 part proofs/deduce
 
+// Whether this attempt has this bay at this turn, and fits the clues from there up to `until`. What
+// it does on other turns doesn't matter.
+pub spec fn gets_through(attempt: Replay, clues: Clues, bay: Bay, turn: Int, until: Int) -> Bool {
+  0 <= turn
+    and until <= min(clues.log.size, attempt.turns())
+    and attempt.bays.get(turn) == bay
+    and every at in turn..until {
+      clues.step(attempt.bays[at], at, attempt.order[at]) == attempt.bays[at + 1]
+    }
+}
+
+// Whether any other box than the solution's jams the crane on this turn, or in the `foresight`
+// after.
+spec fn can_be_deduced(clues: Clues, solution: Replay, turn: Int, foresight: u8) -> Bool {
+  require 0 <= turn < clues.log.size and turn < solution.turns()
+
+  until = min(turn + 1 + foresight, clues.log.size)
+  every attempt: Replay {
+    if gets_through(attempt, clues, solution.bays[turn], turn, until) {
+      attempt.order[turn] == solution.order[turn]
+    }
+  }
+}
+
 // Whether some choice of boxes gets the crane from this turn through every turn before `until`.
 pub fn can_reach(clues: Clues, bay: Bay, turn: Int, until: Int) -> Bool {
   require 0 <= turn and until <= clues.log.size
@@ -15,12 +39,17 @@ pub fn can_reach(clues: Clues, bay: Bay, turn: Int, until: Int) -> Bool {
     if solves(replay, clues) and replay.bays.get(turn) == bay { result }
   }
 
+  // Nor does it go by what would happen at `until` or later.
+  claim every attempt: Replay {
+    if gets_through(attempt, clues, bay, turn, until) { result }
+  }
+
   if turn >= until { return true }
   candidates = bay.buried_under(clues.log[turn])
   for at, box in candidates {
-    invariant every replay: Replay {
-      if solves(replay, clues) and replay.bays.get(turn) == bay {
-        candidates[at..].has(replay.order[turn])
+    invariant every attempt: Replay {
+      if gets_through(attempt, clues, bay, turn, until) {
+        candidates[at..].has(attempt.order[turn])
       }
     }
 
@@ -42,6 +71,7 @@ pub fn is_plausible(clues: Clues, bay: Bay, turn: Int, box: BoxId, foresight: u8
 // Whether every box but the one that the replay took on this turn can be ruled out.
 pub fn is_settled(clues: Clues, replay: Replay, turn: Int, foresight: u8) -> Bool {
   require 0 <= turn < clues.log.size and turn < replay.turns()
+  claim if result { can_be_deduced(clues, replay, turn, foresight) }
 
   bay = replay.bays[turn]
   bay.buried_under(clues.log[turn]).all(box => {

@@ -15,12 +15,19 @@ pub type Puzzle {
   claim every turn in 0..@clues.log.size { is_settled(@clues, @solution, turn, @foresight) }
   // Most of the numbers are missing.
   claim 2 * @clues.labels.count(label => label is not none) < @clues.log.size
+  // A label is the box's true number.
+  claim every turn, label in @clues.labels { label is none or label == @solution.order[turn] }
   // Every box leaves exactly once.
+  claim every box: BoxId { @clues.start.copies_of(box) == @solution.order.count_of(box) }
   claim every box in 0..@clues.log.size { @solution.order.count_of(box) == 1 }
   claim every stack in @solution.last_bay().stacks { stack.is_empty() }
 
 // The only way to make a Puzzle. It's none unless the job keeps all of the rules above.
 pub fn Puzzle.of(clues: Clues, order: [BoxId], foresight: u8) -> Puzzle? {
+  claim if result is some(puzzle) {
+    puzzle.clues == clues and puzzle.solution.order == order and puzzle.foresight == foresight
+  }
+
   turns = clues.turns()
   if order.size != turns or 2 * clues.label_count() >= turns { return none }
 
