@@ -33,6 +33,7 @@ spec fn can_be_deduced(clues: Clues, solution: Replay, turn: Int, foresight: u8)
 // Whether some choice of boxes gets the crane from this turn through every turn before `until`.
 pub fn can_reach(clues: Clues, bay: Bay, turn: Int, until: Int) -> Bool {
   require 0 <= turn and until <= clues.log.size
+  claim if turn >= until { result }
 
   // Looking ahead never rules out a real solution.
   claim every replay: Replay {
