@@ -3,6 +3,7 @@ import ./bay { BoxId }
 import ./clues { Clues, Numbering }
 import ./puzzle { Puzzle, has_one_answer }
 import ./replay { Replay }
+import ./sheet { Sheet }
 
 part proofs/progress
 
@@ -62,13 +63,20 @@ pub fn Progress.of(puzzle: Puzzle, numbering: Numbering) -> Progress {
   // A player who has written every number is never left waiting to hear whether they're right.
   claim if not numbering.has(none) { result.standing == :finished or result.standing.is_jam() }
 
+  // At a dead end, or a label that doesn't tally, the driver is right to blame an earlier number.
+  claim if result.standing == :dead_end
+      or result.standing is :mismatch(box)
+        and puzzle.clues.labels.get(result.replay.turns()) == some(some(box)) {
+    any turn, left in result.replay.order { left != puzzle.solution.order[turn] }
+  }
+
   replay = Replay.of(puzzle.clues, numbering)
   turn = replay.turns()
   prove if turn == puzzle.size() { replay.order == puzzle.solution.order } by {
     has_one_answer(puzzle, replay)
   }
 
-  prove if has_no_mistake(puzzle, numbering) {
+  prove if every earlier in 0..turn { replay.order[earlier] == puzzle.solution.order[earlier] } {
     replay.last_bay() == puzzle.solution.bays[turn]
   } by {
     same_boxes_same_bay(puzzle, replay, turn)
@@ -85,4 +93,25 @@ pub fn Progress.of(puzzle: Puzzle, numbering: Numbering) -> Progress {
   }
 
   Progress { replay, standing }
+}
+
+// When the driver says that a box doesn't tally, it's aboard, and under a count that isn't the
+// log's. No sheet can stop the crane by naming a box twice, or against its label.
+pub proof fn mismatch_is_a_miscount(puzzle: Puzzle, sheet: Sheet) {
+  require sheet.labels == puzzle.clues.labels
+  claim if Progress.of(puzzle, sheet.numbering) returns progress
+      and progress.standing is :mismatch(box) {
+    progress.replay.last_bay().blockers(box) is some(found)
+      and found != puzzle.clues.log[progress.replay.turns()]
+  }
+
+  if Progress.of(puzzle, sheet.numbering) returns progress and progress.standing is :mismatch(box) {
+    (replay, turn) = (progress.replay, progress.replay.turns())
+    box_has_one_number(puzzle, sheet, turn, box)
+    prove replay.order.count_of(box) == 0
+    prove replay.last_bay().copies_of(box) == 1
+    prove every labelled, label in puzzle.clues.labels {
+      label is none or (label == box) == (labelled == turn)
+    }
+  }
 }

@@ -20,6 +20,7 @@ pub type Puzzle {
   // Every box leaves exactly once.
   claim every box: BoxId { @clues.start.copies_of(box) == @solution.order.count_of(box) }
   claim every box in 0..@clues.log.size { @solution.order.count_of(box) == 1 }
+  claim every box in @solution.order { 0 <= box < @clues.log.size }
   claim every stack in @solution.last_bay().stacks { stack.is_empty() }
 
 // The only way to make a Puzzle. It's none unless the job keeps all of the rules above.
@@ -41,6 +42,8 @@ pub fn Puzzle.of(clues: Clues, order: [BoxId], foresight: u8) -> Puzzle? {
     if not is_settled(clues, solution, turn, foresight) { return none }
   }
 
+  // There are as many turns as boxes, so none is left for a box from outside the range.
+  proof pigeonhole(range_list(0, turns), box => box, solution.order)
   Puzzle { clues, solution, foresight }
 }
 

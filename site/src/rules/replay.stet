@@ -30,6 +30,14 @@ pub fn Replay.of(clues: Clues, numbering: Numbering) -> Replay {
     clues.step(result.last_bay(), result.turns(), next) is none
   }
 
+  // If that number goes against no label, it's the log that it contradicts.
+  claim if numbering.get(result.turns()) is some(some(next)) {
+    result.last_bay().blockers(next) != clues.log[result.turns()]
+      or any turn, label in clues.labels {
+        label is not none and (label == next) != (turn == result.turns())
+      }
+  }
+
   // Each box has either left once or is still aboard.
   claim every box: BoxId {
     result.order.count_of(box) + result.last_bay().copies_of(box) == clues.start.copies_of(box)
