@@ -70,7 +70,7 @@ pub helper game(chosen: Job) {
   }
 
   fn mark(box: BoxId, turn: Int) {
-    var next = copy @sheet
+    var next = newest_sheet()
     if @is_pencil {
       next.toggle_note(box, turn)
     } else if next.turn_of(box) == turn {
@@ -84,21 +84,22 @@ pub helper game(chosen: Job) {
 
   pub fn unload_picked() {
     box = @next_to_unload else return
-    var next = copy @sheet
-    next.write(box, @replay.turns())
+    turn = @replay.turns()
+    var next = newest_sheet()
+    next.write(box, turn)
     change_to(next)
   }
 
   pub fn erase() {
     box = @picked else return
-    var next = copy @sheet
+    var next = newest_sheet()
     next.erase(box)
     change_to(next)
   }
 
   pub fn take_hint() {
-    offer = hint_for(@puzzle, @sheet.numbering) else return
-    var next = copy @sheet
+    var next = newest_sheet()
+    offer = hint_for(@puzzle, next.numbering) else return
     match offer {
       :rub_out(box, _) => next.erase(box)
       :write(box, turn, _) => next.write(box, turn)
@@ -108,14 +109,26 @@ pub helper game(chosen: Job) {
     change_to(next, by_hint: offer)
   }
 
-  pub fn clear() { change_to(Sheet(@clues.labels)) }
+  pub fn clear() {
+    logbook.catch_up()
+    change_to(Sheet(@clues.labels))
+  }
 
   pub fn undo() {
+    logbook.catch_up()
     if @can_undo and @history.undo(edit @own_sheet) { save() }
   }
 
   pub fn redo() {
+    logbook.catch_up()
     if @can_redo and @history.redo(edit @own_sheet) { save() }
+  }
+
+  // A save replaces the job's whole sheet, so a change that began from an older one would erase
+  // what another tab has written since.
+  fn newest_sheet() -> Sheet {
+    logbook.catch_up()
+    @sheet
   }
 
   fn change_to(take next: Sheet, take by_hint: Hint? = none) {

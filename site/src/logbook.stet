@@ -25,6 +25,9 @@ Logbook is Json
 
 live saved = storage.slot("crane-drivers-tally", Logbook {})
 
+// Takes in any save by another tab that this one hasn't heard of.
+pub fn catch_up() { @saved.read_again() }
+
 pub fn latest_job() -> Job { @saved.value.latest }
 
 pub fn record_of(job: Job) -> Record { @saved.value.records.get(job.name()) else Record {} }

@@ -1,6 +1,6 @@
 import test_tabs { BrowserTab, css, open_tab, wait }
 
-import ./playing { marks_on, solve, stacks_in, tally, write }
+import ./playing { box_in, marks_on, pick, press_number, solve, stacks_in, tally, write }
 
 with test_tabs
 
@@ -77,6 +77,56 @@ test "two tabs share a job's sheet, and Undo in one never erases the other's wor
   write(first, "C", 5)
   first.click("Undo")
   expect tally(first) == "BHFJ....." and first.is_disabled("Undo")
+}
+
+test "two tabs that write at the same moment both keep their work" {
+  (address, letter, number, expected) = each(
+    ("/?ship=coaster&job=3", "C", 1, ("BH.J.....", "CL.D...HB..E")),
+    ("/", "F", 3, ("BHFJ.....", "BHFJ.....")),
+  )
+  (first, second) = (open_tab("/?ship=barge&job=1"), open_tab(address))
+  pick(first, "B")
+  pick(second, letter)
+  press_number(first, 1)
+  press_number(second, number)
+  wait(100ms)
+  expect (tally(first), tally(second)) == expected
+}
+
+test "a change keeps what another tab has saved, even if this one hasn't heard of it yet" {
+  (button, expected) = each(
+    (css("#number-3"), "BHFJ....D"),
+    ("Make F number 1", "FH.J....D"),
+    ("Hint", "BH.J....D"),
+    ("Rub out", "BH.J....D"),
+    ("Undo", "BH.J..F.D"),
+    ("Redo", "BH.J..F.D"),
+  )
+  tab = open_tab("/?ship=barge&job=1")
+  write(tab, "F", 7)
+  press_number(tab, 8)
+  tab.click("Undo")
+
+  // The other tab has made B number 1 and D number 9, and has started on a second job.
+  unheard = """
+    \{"records": \{"barge-1": \{"numbering": [1, 7, null, 8, null, null, 5, null, 3]},
+    "coaster-3": \{"numbering": [2]}}}
+    """
+  tab.store(:local, "crane-drivers-tally", unheard, is_heard: false)
+  tab.click(button)
+  expect tally(tab) == expected
+  expect tally(open_tab("/?ship=coaster&job=3")) == "CL.D...HB..E"
+}
+
+test "the keys for Undo and Redo don't erase another tab's work either" {
+  (first, second) = (open_tab("/"), open_tab("/"))
+  write(first, "B", 1)
+  write(first, "D", 9)
+  first.click("Undo")
+  write(second, "F", 3)
+  wait(100ms)
+  first.press_in(box_in("#plan", "D"), each("ctrl+z", "ctrl+shift+z"))
+  expect tally(first) == "BHFJ....."
 }
 
 test "work on another job in another tab leaves this one alone" {
