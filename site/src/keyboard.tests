@@ -27,6 +27,12 @@ test "the first digit of a longer number doesn't take that number from its box" 
   expect tally(tab) == "CL.D...HBA.E"
 }
 
+test "the biggest ship's last number can be typed" {
+  tab = open_tab("/?ship=leviathan&job=1")
+  press_all(tab, "f 2 0")
+  expect tally(tab) == ".Q..P.CKM....U.AS..F"
+}
+
 test "a lone 1 goes on its own box, whatever ends it" {
   tab = open_tab(coaster)
   press_all(tab, "c 1")

@@ -177,3 +177,24 @@ test "jams and hints are counted through Undo and a reload, and only until the j
   tab.click("Skip to the latest turn")
   expect certificate(tab) == ["Tally agreed", "9 boxes ashore in 15 lifts, with 2 jams and 1 hint."]
 }
+
+test "one jam or any hint spoils a clean tally, and a crane that's already jammed doesn't jam again" {
+  (slip, counts) = each(
+    ("mismatch", "1 jam and no hints"),
+    ("dead end", "1 jam and no hints"),
+    ("hints", "no jams and 2 hints"),
+  )
+  tab = open_tab("/")
+  match slip {
+    "mismatch" => for letter in ["G", "D"] { write(tab, letter, 1) }
+    "dead end" => for (letter, number) in [("B", 1), ("F", 3), ("E", 5)] {
+      write(tab, letter, number)
+    }
+    else => for _ in 0..2 { tab.click("Hint") }
+  }
+
+  tab.click("Clear the sheet")
+  solve(tab)
+  tab.click("Skip to the latest turn")
+  expect certificate(tab) == ["Tally agreed", "9 boxes ashore in 15 lifts, with {counts}."]
+}

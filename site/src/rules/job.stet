@@ -16,6 +16,11 @@ pub fn Job.parse(ship: Str, number: Str) -> Job? {
 
 pub fn Job.name(self) -> Text { "{@ship.name}-{@number}" }
 
+// A sheet is saved under its job's name, so no two jobs may share one.
+pub proof fn names_differ(one: Job, other: Job) {
+  claim (one.name() == other.name()) == (one == other)
+}
+
 // The job that's this many further on for the same ship, if there is one.
 pub fn Job.plus(self, count: Int) -> Job? {
   Job { ..self, number: try JobNumber.of(@number + count) }
