@@ -76,6 +76,7 @@ pub fn Progress.of(puzzle: Puzzle, numbering: Numbering) -> Progress {
     has_one_answer(puzzle, replay)
   }
 
+  // If the boxes so far are the right ones, the solution's next box fits, so there's no dead end.
   prove if every earlier in 0..turn { replay.order[earlier] == puzzle.solution.order[earlier] } {
     replay.last_bay() == puzzle.solution.bays[turn]
   } by {
@@ -109,9 +110,5 @@ pub proof fn mismatch_is_a_miscount(puzzle: Puzzle, sheet: Sheet) {
     (replay, turn) = (progress.replay, progress.replay.turns())
     box_has_one_number(puzzle, sheet, turn, box)
     prove replay.order.count_of(box) == 0
-    prove replay.last_bay().copies_of(box) == 1
-    prove every labelled, label in puzzle.clues.labels {
-      label is none or (label == box) == (labelled == turn)
-    }
   }
 }

@@ -71,7 +71,6 @@ pub fn Sheet.restore(labels: Numbering, numbering: Numbering, notes: [List<Int>]
     spec earlier = sheet.notes
     distinct = Set.of(turns)
     for turn in distinct {
-      invariant sheet.labels == labels and sheet.numbering == labels
       invariant every other, kept in sheet.notes { other == box or kept == earlier[other] }
       invariant if box < labels.size {
         every noted: Int {
@@ -85,7 +84,6 @@ pub fn Sheet.restore(labels: Numbering, numbering: Numbering, notes: [List<Int>]
   }
 
   for turn, answer in numbering {
-    invariant sheet.labels == labels and sheet.has_saved_notes(notes)
     invariant sheet.has_saved_numbers(numbering, turn)
 
     if answer is some(box) { sheet.write(box, turn) }
