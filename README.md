@@ -6,10 +6,11 @@ Pick a box in any picture, and then its number in the tally, in ink or in pencil
 
 It's written in Stet, whose pages are experimental. It has only been tried in Chromium.
 
-    stet run --watch    # serves it at http://127.0.0.1:8080
-    stet prove          # proves the claims
-    stet test           # needs Node 22.15 or later, and Chromium
-    stet release        # writes the site to site/dist
+    stet run --watch     # serves it at http://127.0.0.1:8080
+    stet prove           # proves the claims
+    stet test            # needs Node 22.15 or later, and Chromium
+    stet test --scripts  # also deals every job, in about 40 s on four cores
+    stet release         # writes the site to site/dist
 
 ## The rules that it keeps
 
@@ -17,23 +18,28 @@ These are proved, for any call that returns. The files are in site/src/rules.
 
 - **A blocker goes to the shortest other stack, and a tie goes left.** A turn moves the boxes that are on top of its own box, takes that one away, and changes nothing else (bay.stet).
 - **No box is lost or doubled.** Wherever a replay stops, each box has either left once or is still aboard (replay.stet).
-- **The replay matches the log.** It takes the boxes in the order that they're numbered, each with as many blockers as the log says. It stops only at a number that's missing or contradicts a clue (replay.stet).
+- **The replay matches the log.** It takes the boxes in the order that they're numbered, each with as many blockers as the log says. It stops only at a number that's missing or contradicts a clue (replay.stet). That's the replay that the page is given to draw (progress.stet).
+- **The lifts that are given to the animation and the strip are the turn's own.** Each takes the top box and puts it where the rule says, and the last leaves the bay that the replay goes on from (lifts.stet). As it plays, the animation skips no lift, and it goes back when a turn that it has begun is changed (playhead.stet).
 - **A puzzle has one answer.** No other order fits its log and its labels (puzzle.stet, deduce.stet).
 - **A job is finished when its numbers are the original ones, and only then.** A player who has made no mistake never has a jam (progress.stet).
+- **Every jam is reported, for its true reason.** A box that doesn't tally is aboard, under a count that isn't the log's. At a dead end, no box fits. When an earlier number is blamed, one is wrong (progress.stet).
 - **A label is never changed,** and a box that the player numbers has no second number (sheet.stet).
-- **A hint never names a wrong number,** or calls a right one wrong (hint.stet).
+- **A box keeps its pencil notes.** Writing a number changes no notes, and pencilling or rubbing out changes only that box's. Rubbing out ink leaves the notes under it (sheet.stet).
+- **A sheet is rebuilt from its saved marks just as it was.** If they're damaged, each box gets back those that the player could have made, and no others (sheet.stet). No two jobs are saved under one name (job.stet).
+- **A hint never names a wrong number,** or calls a right one wrong. It lists every other box that fits the turn, and each of those does jam by the turn that it gives (hint.stet).
 
 These are checked on every deal, and it's proved that no puzzle can be made without them (puzzle.stet).
 
 - Every container leaves exactly once, and the bay ends empty.
-- More than half of the labels are missing.
-- The whole order can be deduced a turn at a time, since each wrong choice jams within a set number of turns.
+- More than half of the labels are missing, and the rest are true.
+- The whole order can be deduced a turn at a time, since each wrong choice jams within the ship's own number of turns (deduce.stet, deal.stet).
 
-These are only tested.
+The proofs assume that `is_settled`, the search behind that last check, returns. They stop at the edge of site/src/rules, so these are only tested.
 
-- The dealer, which reveals labels until the order can be deduced, always comes up with a puzzle, and it needs no more looking ahead than the help says. A second crane, which shares no code with the first, searches every order of some jobs on each ship.
-- All that's drawn or said: the strip, the animation, the driver's reports and the reasons in hints. That includes a moved box keeping its letter and its pencil notes in every view. One view draws each box everywhere, from notes that are kept by box and not by place.
-- Saving, Undo, two tabs at once, the keys, the counts of jams and hints, and fitting a small screen.
+- The dealer always comes up with a puzzle, and it's the one that was released. test/every_job.stet deals all 39,996 jobs, as native code, and the page tests compare a few on each ship with what the browser deals. A second crane, which shares no code with the first, searches every order of some jobs on each ship.
+- The page hands the rules the right sheet and puzzle, and uses what they return (game.stet, crane.stet).
+- All that's drawn or said: the strip, the crane's movements, and the words of the reports, the hints and the help. That includes a moved box showing its letter and its pencil notes in every view. drawings.tests plays a job on each ship, and reads every frame back against a plain crane.
+- Writing to the browser's storage and reading it back, Undo, two tabs at once, the keys, the counts of jams and hints, and fitting a small screen.
 
 ## What the brief left open
 
@@ -41,8 +47,9 @@ These are only tested.
 - It stops before a turn that wouldn't match the log, and also if no box could take the next turn. Both are jams.
 - A box has one number, and a number has one box, so writing it again moves it. Ink covers a box's notes until it's rubbed out, and pencilling on a box takes its ink off.
 - A jam is counted when a change stops a crane that wasn't jammed. Undo and clearing the sheet don't take back jams or hints, and both stop counting once the job is solved.
-- If another tab changes a job's sheet, this tab's Undo starts afresh.
+- If another tab changes a job's sheet, this tab goes on from that sheet, and its Undo starts afresh.
 - A job is dealt from its ship and its number, so a change to deal.stet or ship.stet changes the jobs under people's links and saved sheets. `stet test` pins each ship's first 50 jobs, and test/every_job.stet pins them all.
+- Two numbers can deal the same job. The barge has 7,350 different ones, and the coaster 9,979.
 
 ## The code
 
