@@ -45,6 +45,13 @@ test "a lone 1 goes on its own box, whatever ends it" {
   expect tally(tab) == "CL.D...HB..E"
 }
 
+test "a lone 1 goes on the picked box, even when another has the focus" {
+  tab = open_tab(coaster)
+  press_all(tab, "c tab 1 {each("enter", "space")}")
+  wait(1s)
+  expect tally(tab) == "CL.D...HB..E"
+}
+
 test "Enter on a box that isn't picked only picks it" {
   tab = open_tab("/")
   pick(tab, "A")
