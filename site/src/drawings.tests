@@ -1,7 +1,7 @@
 // No claim says what a view draws, so these play a job on each ship and read the drawings back.
-import test_tabs { BrowserTab, css, open_blank_tab, wait }
+import test_tabs { BrowserTab, css, wait }
 
-import ./playing { box_in, write }
+import ./playing { box_in, open_still_tab, write }
 import ./rules/deal { deal }
 import ./rules/ship { Ship }
 
@@ -13,13 +13,7 @@ fn letter(box: Int) -> Text { letters[box..box + 1] }
 
 fn transform(stack: Int, tier: Int) -> Text { "translate({108 * stack} {-64 * (tier + 1)})" }
 
-// Chromium is much quicker when it has no waves to draw.
-fn open_first_job(ship: Ship) -> BrowserTab {
-  tab = open_blank_tab()
-  tab.set_reduced_motion(true)
-  tab.visit("/?ship={ship.name}&job=1")
-  tab
-}
+fn open_first_job(ship: Ship) -> BrowserTab { open_still_tab("/?ship={ship.name}&job=1") }
 
 data Move { box: Int, stack: Int, tier: Int }
 

@@ -1,6 +1,6 @@
 import test_tabs { BrowserTab, css, open_tab, wait }
 
-import ./playing { box_in, marks_on, pick, tally }
+import ./playing { box_in, marks_on, open_still_tab, pick, start_afresh, tally }
 
 with test_tabs
 
@@ -50,6 +50,37 @@ test "a lone 1 goes on the picked box, even when another has the focus" {
   press_all(tab, "c tab 1 {each("enter", "space")}")
   wait(1s)
   expect tally(tab) == "CL.D...HB..E"
+}
+
+// Every mark on the sheet, and the letter of the box that's picked.
+fn marks_and_pick(tab: BrowserTab) -> (List<Text>, List<Text>) {
+  (tab.texts(css("#plan .box")), tab.texts(css("#plan [aria-pressed=true] .letter")))
+}
+
+// The page's shortcuts, the keys that act on a box, and one that does nothing.
+fn keys_but_digits() -> List<Text> {
+  shortcuts = commands.map(command => command.keys.replace("mod", "ctrl"))
+  shortcuts + ["enter", "shift+enter", "space", "f", "z"]
+}
+
+test "whatever key ends a number, it's just as if the player had paused first" {
+  set_time_limit(120s)
+  (start, focused) = each(("c", "C"), ("c", "A"), ("escape", "A"))
+  (hasty, patient) = (open_still_tab(coaster), open_still_tab(coaster, browser: "patient"))
+  for key in keys_but_digits() {
+    for tab in [hasty, patient] {
+      start_afresh(tab)
+      press_all(tab, start)
+      tab.press_in(box_in("#plan", focused), "1")
+    }
+
+    hasty.press(key)
+    wait(1s)
+
+    // Enter does nothing but end the number.
+    if not key.ends_with("enter") { patient.press(key) }
+    expect (key, marks_and_pick(hasty)) == (key, marks_and_pick(patient))
+  }
 }
 
 test "Enter on a box that isn't picked only picks it" {

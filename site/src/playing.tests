@@ -4,7 +4,20 @@
 //     D  E  F       Moved   0 1 1 0 0 3 0 1 0
 //     G  H  J       Label   . H . J . . . . .
 //                   Answer  B H F J C G A E D
-import test_tabs { BrowserTab, css }
+import test_tabs { BrowserTab, css, open_blank_tab }
+
+// Chromium is much quicker when it has no waves to draw.
+pub fn open_still_tab(address: Str, browser: Str = "tab") -> BrowserTab {
+  tab = open_blank_tab(browser: browser)
+  tab.set_reduced_motion(true)
+  tab.visit(address)
+  tab
+}
+
+pub fn start_afresh(tab: BrowserTab) {
+  tab.store(:local, "crane-drivers-tally", none)
+  tab.reload()
+}
 
 pub fn box_in(drawing: Str, letter: Str) -> Text {
   css("{drawing} .box[aria-label^='Box {letter}']")
