@@ -41,8 +41,11 @@ pub helper keyboard(play: game, gantry: crane) {
     if is_plain and box_named(key.key) is some(box) {
       play.pick(box)
       Window.focus("box-{box}")
-    } else if key.key == "Enter" and not Window.find(".box:focus", "id").is_empty() {
-      if not was_typing { play.unload_picked() }
+    } else if key.key == " " and focused_box() is some(box) {
+      play.pick(box)
+    } else if key.key == "Enter" and focused_box() is some(box) {
+      if was_typing { return }
+      if play.picked == box { play.unload_picked() } else { play.pick(box) }
     } else if @listener.press(key, commands) is some(shortcut) {
       run(shortcut)
     }
@@ -72,6 +75,11 @@ pub helper keyboard(play: game, gantry: crane) {
 
     await sleep(wait_for_second_digit)
     finish_number()
+  }
+
+  fn focused_box() -> Int? {
+    (box, _) = try Window.find(".box:focus", "data-box").first()
+    box.to_int()
   }
 
   fn box_named(key: Str) -> Int? {

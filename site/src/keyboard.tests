@@ -83,10 +83,10 @@ test "whatever key ends a number, it's just as if the player had paused first" {
   }
 }
 
-test "Enter on a box that isn't picked only picks it" {
+test "Enter or Space on a box that isn't picked only picks it" {
   tab = open_tab("/")
   pick(tab, "A")
-  tab.press_in(box_in("#plan", "B"), "enter")
+  tab.press_in(box_in("#plan", "B"), each("enter", "shift+enter", "space"))
   expect tally(tab) == ".H.J....." and tab.is_enabled("Make B number 1")
 }
 

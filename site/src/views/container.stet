@@ -34,10 +34,12 @@ pub view Stacks(play: game, bay: Bay, takes_focus: Bool = false) {
   }
 }
 
+// keyboard.stet acts on Enter and Space, since it first has to end any number that's being typed.
 pub view Container(play: game, box: BoxId, x: F64, y: F64, takes_focus: Bool = false) {
   <g
     id={if takes_focus { "box-{box}" }}
     class="box"
+    data-box={box}
     transform="translate({x} {y})"
     role="button"
     tabindex={if takes_focus { 0 } else { -1 }}
@@ -45,12 +47,7 @@ pub view Container(play: game, box: BoxId, x: F64, y: F64, takes_focus: Bool = f
     aria-pressed={play.picked == box}
     on.click={play.pick(box)}
     on.dblclick={play.unload_picked()}
-    on.keydown.enter={
-      // Enter on the box that's already picked goes on to the page, which gives it the next number.
-      if play.picked != box { event.stop_propagation() }
-      play.pick(box)
-    }
-    on.keydown.space.prevent={play.pick(box)}
+    on.keydown.space={event.prevent_default()}
   >
     <Paintwork box={box}/>
     if play.sheet.turn_of(box) is some(turn) {
