@@ -106,3 +106,15 @@ test "keys work after changing jobs, and ask for hints and step the replay" {
   wait(5s)
   expect tally(tab) == "BH.J....." and tab.texts(css("#ashore")) == ["1 of 9 ashore"]
 }
+
+fn hold(tab: BrowserTab, key: Str) {
+  tab.key_down(key)
+  for _ in 0..3 { tab.key_repeat(key) }
+  tab.key_up(key)
+}
+
+test "holding the key for a hint gives just one" {
+  tab = open_tab("/")
+  hold(tab, "!")
+  expect tally(tab) == "BH.J....."
+}
