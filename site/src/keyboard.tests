@@ -1,6 +1,6 @@
 import test_tabs { BrowserTab, css, open_tab, wait }
 
-import ./playing { box_in, marks_on, open_still_tab, pick, start_afresh, tally }
+import ./playing { box_in, marks_on, open_still_tab, pick, solve, start_afresh, tally }
 
 with test_tabs
 
@@ -107,14 +107,47 @@ test "keys work after changing jobs, and ask for hints and step the replay" {
   expect tally(tab) == "BH.J....." and tab.texts(css("#ashore")) == ["1 of 9 ashore"]
 }
 
-fn hold(tab: BrowserTab, key: Str) {
-  tab.key_down(key)
-  for _ in 0..3 { tab.key_repeat(key) }
-  tab.key_up(key)
+// The last key of the chord goes down, and then repeats three times.
+fn hold(tab: BrowserTab, chord: Str) {
+  keys = chord.split('+').list()
+  for key in keys { tab.key_down(key) }
+  for _ in 0..3 { tab.key_repeat(keys[keys.size - 1]) }
+  for key in reverse keys { tab.key_up(key) }
 }
 
 test "holding the key for a hint gives just one" {
   tab = open_tab("/")
   hold(tab, "!")
   expect tally(tab) == "BH.J....."
+}
+
+test "a held key acts once, unless it steps through the history or the replay" {
+  set_time_limit(120s)
+  stepping = ["ctrl+z", "ctrl+shift+z", "[", "]"]
+  tab = open_still_tab("/")
+  for key in keys_but_digits().filter(key => not stepping.has(key)) + ["5"] {
+    var outcomes = List<((List<Text>, List<Text>), Text?)>()
+    for is_held in [false, true] {
+      // A has a note under its ink and is picked, and the focus is on B.
+      start_afresh(tab)
+      press_all(tab, ". a 7 . 9")
+      tab.focus(box_in("#plan", "B"))
+      if is_held { hold(tab, key) } else { tab.press(key) }
+      outcomes.push((marks_and_pick(tab), tab.attribute("Pencil", "aria-pressed")))
+    }
+
+    expect (key, outcomes[1]) == (key, outcomes[0])
+  }
+}
+
+test "the keys that step through the history or the replay go on while they're held" {
+  tab = open_still_tab("/")
+  solve(tab)
+  wait(100ms)
+  hold(tab, "[")
+  expect tab.texts(css("#ashore")) == ["5 of 9 ashore"]
+  hold(tab, "ctrl+z")
+  expect tally(tab) == "BHFJC...."
+  hold(tab, "ctrl+shift+z")
+  expect tally(tab) == "BHFJCGAED"
 }
