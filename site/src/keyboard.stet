@@ -20,6 +20,9 @@ pub const commands: List<Command<Shortcut>> = [
   Command { id: :hint, label: "Hint", keys: "!" },
 ]
 
+// A held key only goes on if each step can be taken back by its opposite.
+fn repeats(shortcut: Shortcut) -> Bool { shortcut is :undo | :redo | :back | :forward }
+
 pub helper keyboard(play: game, gantry: crane) {
   var listener = shortcuts.Listener()
 
@@ -28,9 +31,14 @@ pub helper keyboard(play: game, gantry: crane) {
   var first_digit: Int? = none
 
   pub fn press(key: KeyEvent) {
+    if key.repeat {
+      if @listener.press(key, commands) is some(shortcut) and repeats(shortcut) { run(shortcut) }
+      return
+    }
+
     is_plain = not (key.ctrl or key.meta or key.alt)
     if is_plain and key.key.parse_digits(10) is some(digit) {
-      if not key.repeat { type_digit(digit) }
+      type_digit(digit)
       return
     }
 
