@@ -32,6 +32,14 @@ test "an address names a job, and one that names none opens the latest that was 
   expect tally(tab) == "CL.D...HB..E"
 }
 
+test "the address of a job that was resumed opens the same job for a friend" {
+  tab = open_tab("/?ship=coaster&job=3")
+  write(tab, "C", 1)
+  tab.visit("/")
+  expect open_tab(tab.address(), browser: "friend").title()
+    == "Coaster job 3 · The Crane Driver's Tally"
+}
+
 test "a link to any ship's last job still shows the labels that it was released with" {
   (ship, labels) = each(
     ("barge", ".B.E..J.."),
