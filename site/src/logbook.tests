@@ -1,6 +1,8 @@
 import test_tabs { BrowserTab, css, open_tab, wait }
 
-import ./playing { box_in, marks_on, pick, press_number, solve, stacks_in, tally, write }
+import ./playing {
+  box_in, marks_on, open_still_tab, pick, press_number, solve, stacks_in, tally, write,
+}
 
 with test_tabs
 
@@ -38,6 +40,34 @@ test "the address of a job that was resumed opens the same job for a friend" {
   tab.visit("/")
   expect open_tab(tab.address(), browser: "friend").title()
     == "Coaster job 3 · The Crane Driver's Tally"
+}
+
+test "however a job was reached, the address names it, so a reload or Back returns to it" {
+  tab = open_still_tab("/?ship=coaster&job=3")
+  write(tab, "C", 1)
+  tab.click("Previous job")
+  (address, job) = each(
+    ("/", "coaster&job=3"),
+    ("/?ship=barge", "coaster&job=3"),
+    ("/?job=5", "coaster&job=3"),
+    ("/?ship=canoe&job=1", "coaster&job=3"),
+    ("/?ship=barge&job=10000", "coaster&job=3"),
+    ("/?ship=barge&job=5", "barge&job=5"),
+  )
+  tab.visit(address)
+  expect tab.address() == "/?ship={job}"
+  title = tab.title()
+
+  // The next job becomes the latest that was worked on.
+  tab.click("Next job")
+  tab.click("Hint")
+  tab.back()
+  tab.reload()
+  expect tab.title() == title
+
+  // Naming the job has added no step to the history.
+  tab.back()
+  expect tab.address() == "/?ship=coaster&job=2"
 }
 
 test "a link to any ship's last job still shows the labels that it was released with" {
