@@ -8,7 +8,7 @@ import ./keyboard { keyboard }
 import ./logbook
 import ./rules/job { Job }
 import ./views/help { Help }
-import ./views/masthead { Masthead }
+import ./views/masthead { Masthead, address_of }
 import ./views/plan { Plan }
 import ./views/radio { Radio }
 import ./views/scene { Scene }
@@ -19,7 +19,15 @@ import ./views/tools { Tools }
 view Page() at "/" {
   // This is read just once, so that work in another tab doesn't change this one's job.
   var resumed = logbook.latest_job()
-  live job = Job.parse(router.query("ship") else "", router.query("job") else "") else @resumed
+  live named = Job.parse(router.query("ship") else "", router.query("job") else "")
+  live job = @named else @resumed
+
+  // An address that names no job would open a different one for a friend, or after a reload.
+  task name_the_job {
+    run while @named is none
+
+    router.replace(address_of(@job))
+  }
 
   <title>"{@job.ship.title} job {@job.number} · The Crane Driver's Tally"</title>
   <Desk key={@job.name()} job={@job}/>

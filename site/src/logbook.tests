@@ -90,7 +90,7 @@ test "a sheet that the first release saved opens on the same job, with its marks
       "hints": 0, "is_solved": false}}, "latest": \{"ship": "leviathan", "number": 1}}
       """,
   )
-  tab.reload()
+  tab.visit("/")
   expect tally(tab) == "VQD.P.CKM....U.AS..." and marks_on(tab, "#plan", "B") == "6,10"
   expect tab.texts(css("#ashore")) == ["3 of 20 ashore"]
 }

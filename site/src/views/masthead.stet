@@ -44,9 +44,11 @@ view ShipLink(ship: Ship, current: Job) {
   </JobLink>
 }
 
+pub fn address_of(job: Job) -> Href { "?ship={job.ship.name}&job={job.number}" }
+
 pub view JobLink(job: Job?, children: view(), ...a) {
   if job is some(to) {
-    <a href="?ship={to.ship.name}&job={to.number}" ...>children()</a>
+    <a href={address_of(to)} ...>children()</a>
   } else {
     <span class="no-job">children()</span>
   }
