@@ -156,6 +156,14 @@ test "a change keeps what another tab has saved, even if this one hasn't heard o
   expect tally(open_tab("/?ship=coaster&job=3")) == "CL.D...HB..E"
 }
 
+test "writing a number that another tab has already written doesn't rub it out" {
+  tab = open_tab("/?ship=barge&job=1")
+  unheard = `{"records": {"barge-1": {"numbering": [1]}}}`
+  tab.store(:local, "crane-drivers-tally", unheard, is_heard: false)
+  write(tab, "B", 1)
+  expect tally(tab) == "BH.J....."
+}
+
 test "the keys for Undo and Redo don't erase another tab's work either" {
   (first, second) = (open_tab("/"), open_tab("/"))
   write(first, "B", 1)
