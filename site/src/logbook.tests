@@ -1,7 +1,8 @@
 import test_tabs { BrowserTab, css, open_tab, wait }
 
 import ./playing {
-  box_in, marks_on, open_still_tab, pick, press_number, solve, stacks_in, tally, write,
+  box_in, marks_on, open_still_tab, pick, press_number, solve, stacks_in, start_afresh, tally,
+  write,
 }
 
 with test_tabs
@@ -162,6 +163,34 @@ test "writing a number that another tab has already written doesn't rub it out" 
   tab.store(:local, "crane-drivers-tally", unheard, is_heard: false)
   write(tab, "B", 1)
   expect tally(tab) == "BH.J....."
+}
+
+test "a change that another tab has already made, unheard, leaves the sheet as that tab has it" {
+  set_time_limit(120s)
+  key = "crane-drivers-tally"
+  tab = open_still_tab("/")
+
+  // These leave A picked, with no marks, a note, a number, and a number over its note.
+  start = each("a", ". a 7 .", "a 7", ". a 7 . 7")
+  for (tool, button) in [
+    ("Ink", css("#number-7")),
+    ("Pencil", css("#number-7")),
+    ("Ink", "Make A number 1"),
+    ("Ink", "Rub out"),
+    ("Ink", "Clear the sheet"),
+  ] {
+    start_afresh(tab)
+    for press in "d 9 {start}".words() { tab.press(press) }
+    tab.click(tool)
+    before = tab.stored(:local, key)
+    tab.click(button)
+    (after, marks) = (tab.stored(:local, key), tab.texts(css("#plan .box")))
+
+    tab.store(:local, key, before)
+    tab.store(:local, key, after, is_heard: false)
+    tab.click(button)
+    expect (tool, button, tab.texts(css("#plan .box"))) == (tool, button, marks)
+  }
 }
 
 test "the keys for Undo and Redo don't erase another tab's work either" {
