@@ -69,17 +69,26 @@ pub helper game(chosen: Job) {
     }
   }
 
+  // A press puts a mark on or takes it off, going by what the player saw. If another tab has done
+  // that since, doing it again would take it back.
   fn mark(box: BoxId, turn: Int) {
+    was_showing = is_showing(box, turn)
     var next = newest_sheet()
+    if is_showing(box, turn) != was_showing { return }
     if @is_pencil {
       next.toggle_note(box, turn)
-    } else if next.turn_of(box) == turn {
+    } else if was_showing {
       next.erase(box)
     } else {
       next.write(box, turn)
     }
 
     change_to(next)
+  }
+
+  fn is_showing(box: BoxId, turn: Int) -> Bool {
+    number = @sheet.turn_of(box)
+    if @is_pencil { number is none and @sheet.notes[box].has(turn) } else { number == turn }
   }
 
   pub fn unload_picked() {
@@ -92,7 +101,11 @@ pub helper game(chosen: Job) {
 
   pub fn erase() {
     box = @picked else return
+    seen_number = @sheet.turn_of(box)
     var next = newest_sheet()
+
+    // If another tab has changed the number, this would rub out marks that the player hasn't seen.
+    if next.turn_of(box) != seen_number { return }
     next.erase(box)
     change_to(next)
   }
