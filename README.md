@@ -34,7 +34,9 @@ These are checked on every deal, and it's proved that no puzzle can be made with
 - More than half of the labels are missing, and the rest are true.
 - The whole order can be deduced a turn at a time, since each wrong choice jams within the ship's own number of turns (deduce.stet, deal.stet).
 
-The proofs assume that `is_settled`, the search behind that last check, returns. They say nothing of the state or the views outside site/src/rules. These are only tested.
+`stet prove` lists one assumption, that `is_settled`, the search behind that last check, returns. It's proved to do so unless it runs out of stack, and it only recurses once for each turn that it looks ahead.
+
+The proofs say nothing of the state or the views outside site/src/rules. These are only tested.
 
 - The dealer always comes up with a puzzle, and it's the one that was released. test/every_job.stet deals all 39,996 jobs, as native code, and the page tests compare a few on each ship with what the browser deals. A second crane, which shares no code with the first, searches every order of some jobs on each ship.
 - The page hands the rules the right sheet and puzzle, and uses what they return (game.stet, crane.stet).

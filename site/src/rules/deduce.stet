@@ -45,6 +45,8 @@ pub fn can_reach(clues: Clues, bay: Bay, turn: Int, until: Int) -> Bool {
     if gets_through(attempt, clues, bay, turn, until) { result }
   }
 
+  decreases max(until - turn, 0)
+
   if turn >= until { return true }
   candidates = bay.buried_under(clues.log[turn])
   for at, box in candidates {
@@ -72,6 +74,8 @@ pub fn is_plausible(clues: Clues, bay: Bay, turn: Int, box: BoxId, foresight: u8
 // Whether every box but the one that the replay took on this turn can be ruled out.
 pub fn is_settled(clues: Clues, replay: Replay, turn: Int, foresight: u8) -> Bool {
   require 0 <= turn < clues.log.size and turn < replay.turns()
+  claim terminates
+  claim never panics except ["deep recursion"]
   claim if result { can_be_deduced(clues, replay, turn, foresight) }
 
   bay = replay.bays[turn]
