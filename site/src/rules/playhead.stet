@@ -51,6 +51,12 @@ pub fn Playhead.lifts(self, replay: Replay) -> List<Lift> {
 
 // Goes on by this share of a lift, but no further than the end of the lift that's under way.
 pub fn Playhead.advanced(self, replay: Replay, share: F64) -> Playhead {
+  // It stays on its replay, since `following` would take a lost order for a change of numbers.
+  claim if @order == replay.order { result.order == @order }
+
+  // A lift is played from its start, and moves on by just this share.
+  claim identical(result.phase, if @phase + share < 1.0 { @phase + share } else { 0.0 })
+
   // No lift is skipped, and a turn is over only once its last lift is.
   claim if 0 <= @turn < replay.turns() {
     has_more_lifts = @lift + 1 < @lifts(replay).size
