@@ -106,6 +106,12 @@ test "a solved job is counted, stays solved, and is passed over on coming back t
   expect tab.texts(css("#job")) == ["Job 2"]
 }
 
+test "a job that has only been begun isn't counted as solved" {
+  tab = open_tab("/")
+  write(tab, "B", 1)
+  expect tab.texts(css(".ships small")) == ["9 boxes", "12 boxes", "16 boxes", "20 boxes"]
+}
+
 test "two tabs share a job's sheet, and Undo in one never erases the other's work" {
   (first, second) = (open_tab("/"), open_tab("/"))
   write(first, "B", 1)
@@ -191,6 +197,16 @@ test "a change that another tab has already made, unheard, leaves the sheet as t
     tab.click(button)
     expect (tool, button, tab.texts(css("#plan .box"))) == (tool, button, marks)
   }
+}
+
+test "undoing a clear brings back what another tab had saved, even if this one hadn't heard of it" {
+  tab = open_tab("/")
+  write(tab, "D", 9)
+  unheard = `{"records": {"barge-1": {"numbering": [1, 7, null, 8, null, null, null, null, 3]}}}`
+  tab.store(:local, "crane-drivers-tally", unheard, is_heard: false)
+  tab.click("Clear the sheet")
+  tab.click("Undo")
+  expect tally(tab) == "BH.J....D"
 }
 
 test "the keys for Undo and Redo don't erase another tab's work either" {

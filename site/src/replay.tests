@@ -90,6 +90,7 @@ test "a hint writes the next number and says why, until the next change" {
   tab = open_tab("/")
   tab.click("Hint")
   expect tally(tab) == "BH.J....."
+  expect tab.texts(css("#plan [aria-pressed=true] .letter")) == ["B"]
   expect tab.texts(css("#advice"))
     == ["Hint: B is number 1, as A or C would jam the crane by turn 2."]
   write(tab, "F", 3)

@@ -26,5 +26,8 @@ pub fn Job.plus(self, count: Int) -> Job? {
   Job { ..self, number: try JobNumber.of(@number + count) }
 }
 
+expect Job { number: 9998 }.plus(1) == Job { number: 9999 }
+expect Job { number: 9999 }.plus(1) is none and Job { number: 1 }.plus(-1) is none
+
 expect Job.parse("coaster", "12") == Job { ship: :coaster, number: 12 }
 expect Job.parse("canoe", "12") is none and Job.parse("barge", "0") is none

@@ -125,6 +125,9 @@ pub fn Sheet.turn_of(self, box: BoxId) -> Int? {
 pub fn Sheet.is_labelled(self, box: BoxId) -> Bool { @labels.has(some(box)) }
 
 pub fn Sheet.is_blank(self) -> Bool {
+  // A sheet with any mark on it, in ink or in pencil, differs from a new one.
+  claim result == (self == Sheet(@labels))
+
   @numbering == @labels and @notes.all(turns => turns.is_empty())
 }
 
