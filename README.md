@@ -12,6 +12,15 @@ It's written in Stet, whose pages are experimental. It has only been tried in Ch
     stet test --scripts  # also deals every job, in about 40 s on four cores
     stet release         # writes the site to site/dist
 
+## Questions for the owner
+
+1. **Should the crane take a turn that only one box could have?** The brief says that it replays as much as the answers determine. It follows only numbers that are written down, and waits at a missing one. Just one box fits 47% of the barge's unlabelled turns, and 29% of the leviathan's, so the crane would do that much of the puzzle for the player.
+2. **May jobs repeat?** The barge's 9,999 numbers deal 7,350 different jobs, and the coaster's 9,979. The first repeats are barge 178, which is 56 again, and coaster 1635, which is 352. Dealing them afresh would change the jobs under people's links and saved sheets. "Next job" could pass over them instead.
+3. **Should each job be saved on its own?** All the sheets are one saved text. If any of it can't be read, every job opens blank, and the player isn't told. The next save moves that text to the key "crane-drivers-tally.unread". The page never writes such a text, but it would meet one if a release with a fifth ship were rolled back. A browser that's killed can also lose the last minute's work. `storage.records` would mend both, but the sheets that people have would need moving to it.
+4. **Should clearing a sheet ask first?** Undo brings it back, but not after a reload or a visit to another job.
+5. **Should a mistyped number be dropped?** On the coaster, typing 13 writes 1 and then 3, and typing 1 and Backspace writes the 1 and rubs it out. A pause of 0.7 s in the middle of 12 writes 1 and then 2. Each takes the 1 from the box that had it, and can count a jam. Refusing 13 would stop it from pencilling 1 and 3.
+6. **With reduced motion, should the Watch buttons go a turn at a time?** They jump to the end, so only the buttons that step back and forward show the turns between.
+
 ## The rules that it keeps
 
 These are proved, for any call that returns. The files are in site/src/rules.
@@ -19,13 +28,13 @@ These are proved, for any call that returns. The files are in site/src/rules.
 - **A blocker goes to the shortest other stack, and a tie goes left.** A turn moves the boxes that are on top of its own box, takes that one away, and changes nothing else (bay.stet).
 - **No box is lost or doubled.** Wherever a replay stops, each box has either left once or is still aboard (replay.stet).
 - **The replay matches the log.** It takes the boxes in the order that they're numbered, each with as many blockers as the log says. It stops only at a number that's missing or contradicts a clue (replay.stet). That's the replay that the page is given to draw (progress.stet).
-- **The lifts that are given to the animation and the strip are the turn's own.** Each takes the top box and puts it where the rule says, and the last leaves the bay that the replay goes on from (lifts.stet). As it plays, the animation skips no lift, and it goes back when a turn that it has begun is changed (playhead.stet).
+- **The lifts that are given to the animation and the strip are the turn's own.** Each takes the top box and puts it where the rule says, and the last leaves the bay that the replay goes on from (lifts.stet). A step of the animation skips no lift and begins none partway, and it goes back when a turn that it has begun is changed (playhead.stet). When the steps are taken is only tested.
 - **A puzzle has one answer.** No other order fits its log and its labels (puzzle.stet, deduce.stet).
 - **A job is finished when its numbers are the original ones, and only then.** A player who has made no mistake never has a jam (progress.stet).
 - **Every jam is reported, for its true reason.** A box that doesn't tally is aboard, under a count that isn't the log's. At a dead end, no box fits. When an earlier number is blamed, one is wrong (progress.stet).
 - **A label is never changed,** and a box that the player numbers has no second number (sheet.stet).
 - **A box keeps its pencil notes.** Writing a number changes no notes, and pencilling or rubbing out changes only that box's. Rubbing out ink leaves the notes under it (sheet.stet).
-- **A sheet is rebuilt from its saved marks just as it was.** If they're damaged, each box gets back those that the player could have made, and no others (sheet.stet). No two jobs are saved under one name (job.stet).
+- **A sheet is rebuilt from its saved marks just as it was.** If they can be read but some make no sense, each box gets back those that the player could have made, and no others (sheet.stet). No two jobs are saved under one name (job.stet).
 - **A hint never names a wrong number,** or calls a right one wrong. It lists every other box that fits the turn, and each of those does jam by the turn that it gives (hint.stet).
 
 These are checked on every deal, and it's proved that no puzzle can be made without them (puzzle.stet).
@@ -41,17 +50,17 @@ The proofs say nothing of the state or the views outside site/src/rules. These a
 - The dealer always comes up with a puzzle, and it's the one that was released. test/every_job.stet deals all 39,996 jobs, as native code, and the page tests compare a few on each ship with what the browser deals. A second crane, which shares no code with the first, searches every order of some jobs on each ship.
 - The page hands the rules the right sheet and puzzle, and uses what they return (game.stet, crane.stet).
 - All that's drawn or said: the strip, the crane's movements, and the words of the reports, the hints and the help. That includes a moved box showing its letter and its pencil notes in every view. drawings.tests plays a job on each ship, and reads every frame back against a plain crane.
-- Writing to the browser's storage and reading it back, Undo, two tabs at once, the keys, the counts of jams and hints, and fitting a small screen.
+- Writing to the browser's storage and reading it back, Undo, two tabs at once, the keys, the address, the counts of jams and hints, and fitting a small screen.
 
 ## What the brief left open
 
-- The crane follows only numbers that are written down. It waits at a missing one, even if just one box could have it.
-- It stops before a turn that wouldn't match the log, and also if no box could take the next turn. Both are jams.
+- The crane stops before a turn that wouldn't match the log, and also if no box could take the next turn. Both are jams.
 - A box has one number, and a number has one box, so writing it again moves it. Ink covers a box's notes until it's rubbed out, and pencilling on a box takes its ink off.
 - A jam is counted when a change stops a crane that wasn't jammed. Undo and clearing the sheet don't take back jams or hints, and both stop counting once the job is solved.
-- If another tab changes a job's sheet, this tab goes on from that sheet, and its Undo starts afresh.
+- If another tab changes a job's sheet, this tab goes on from that sheet, and its Undo starts afresh. If this tab missed the change, a press that repeats it does nothing, and nor does Rub out on a box whose number has changed.
+- A held key acts once, apart from those for Undo, Redo and stepping the replay.
+- An address that names no job opens the latest that was worked on, and is replaced by that job's own.
 - A job is dealt from its ship and its number, so a change to deal.stet or ship.stet changes the jobs under people's links and saved sheets. `stet test` pins each ship's first 50 jobs, and test/every_job.stet pins them all.
-- Two numbers can deal the same job. The barge has 7,350 different ones, and the coaster 9,979.
 
 ## The code
 
