@@ -9,8 +9,10 @@ It's written in Stet, whose pages are experimental. It has only been tried in Ch
     stet run --watch     # serves it at http://127.0.0.1:8080
     stet prove           # proves the claims
     stet test            # needs Node 22.15 or later, and Chromium
-    stet test --scripts  # also deals every job, in about 40 s on four cores
+    stet test --scripts  # also deals every job but the leviathan's
     stet release         # writes the site to site/dist
+
+After a change to site/src/rules, also run `stet run slow/every_leviathan_job.stet --release`, which takes about a minute on four cores.
 
 ## Questions for the owner
 
@@ -47,7 +49,7 @@ These are checked on every deal, and it's proved that no puzzle can be made with
 
 The proofs say nothing of the state or the views outside site/src/rules. These are only tested.
 
-- The dealer always comes up with a puzzle, and it's the one that was released. test/every_job.stet deals all 39,996 jobs, as native code, and the page tests compare a few on each ship with what the browser deals. A second crane, which shares no code with the first, searches every order of some jobs on each ship.
+- The dealer always comes up with a puzzle, and it's the one that was released. test/every_job.stet and slow/every_leviathan_job.stet deal all 39,996 jobs, as native code, and the page tests compare a few on each ship with what the browser deals. A second crane, which shares no code with the first, searches every order of some jobs on each ship.
 - The page hands the rules the right sheet and puzzle, and uses what they return (game.stet, crane.stet).
 - All that's drawn or said: the strip, the crane's movements, and the words of the reports, the hints and the help. That includes a moved box showing its letter and its pencil notes in every view. drawings.tests plays a job on each ship, and reads every frame back against a plain crane.
 - Writing to the browser's storage and reading it back, Undo, two tabs at once, the keys, the address, the counts of jams and hints, and fitting a small screen.
@@ -60,7 +62,7 @@ The proofs say nothing of the state or the views outside site/src/rules. These a
 - If another tab changes a job's sheet, this tab goes on from that sheet, and its Undo starts afresh. If this tab missed the change, a press that repeats it does nothing, and nor does Rub out on a box whose number has changed.
 - A held key acts once, apart from those for Undo, Redo and stepping the replay.
 - An address that names no job opens the latest that was worked on, and is replaced by that job's own.
-- A job is dealt from its ship and its number, so a change to deal.stet or ship.stet changes the jobs under people's links and saved sheets. `stet test` pins each ship's first 50 jobs, and test/every_job.stet pins them all.
+- A job is dealt from its ship and its number, so a change to deal.stet or ship.stet changes the jobs under people's links and saved sheets. `stet test` pins each ship's first 50 jobs, and the two scripts pin them all.
 
 ## The code
 

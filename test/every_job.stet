@@ -1,5 +1,6 @@
-// Deals every job of every ship, which shows that the dealer always comes up with a puzzle, and
-// that it's still the puzzle that people's links and saved sheets were made for.
+// Deals every job of a ship, which shows that the dealer always comes up with a puzzle, and that
+// it's still the puzzle that people's links and saved sheets were made for. The leviathan takes
+// most of a minute, so it's left to slow/every_leviathan_job.stet.
 import codec
 import parallel
 import sha256
@@ -27,15 +28,18 @@ fn job_line(ship: Ship, number: Int) -> Text {
 
 fn spaced(numbers: [Int]) -> Text { numbers.map(number => "{number}").join(" ") }
 
-fn main() -> u8 {
+pub fn has_released_jobs(ship: Ship) -> Bool {
   numbers = List.filled_by(last_job, at => at + 1)
+  lines = parallel.map(numbers, number => job_line(ship, number))
+  digest = codec.hex(sha256.sha256(lines.join("\n")))
+  if digest == released_digest(ship) { return true }
+  Console.print("The {ship.name}'s jobs aren't those that were released. Digest: {digest}")
+  false
+}
+
+fn main() -> u8 {
   for ship in Ship.all {
-    lines = parallel.map(numbers, number => job_line(ship, number))
-    digest = codec.hex(sha256.sha256(lines.join("\n")))
-    if digest != released_digest(ship) {
-      Console.print("The {ship.name}'s jobs aren't those that were released. Digest: {digest}")
-      return 1
-    }
+    if ship != :leviathan and not has_released_jobs(ship) { return 1 }
   }
 
   0
