@@ -1,4 +1,4 @@
-import test_tabs { BrowserTab, css }
+import test_tabs { BrowserTab, css, wait }
 
 import ./playing { open_still_tab, press_number }
 
@@ -20,4 +20,55 @@ test "on a phone, three presses with no box picked show one notice, clear of the
   tab.resize(375, 667)
   for _ in 0..3 { press_number(tab, 1) }
   expect (times_said(tab, pick_first), covers_controls(tab, pick_first)) == (1, false)
+}
+
+const still_labelled = "Box Q still has its label. Pick one that has lost it."
+
+fn is_in_window(tab: BrowserTab, text: Str, width: Int, height: Int) -> Bool {
+  tab.bounding_boxes(css("body *", text: text)).all(box => {
+    0.0 <= box.x <= F64(width) - box.width and 0.0 <= box.y <= F64(height) - box.height
+  })
+}
+
+test "at any size and scroll, just the latest notice shows, in sight and clear of the controls" {
+  set_time_limit(120s)
+  (width, height) = each((340, 600), (375, 667), (667, 375), (700, 800), (920, 400), (1366, 768))
+  tab = open_still_tab("/?ship=leviathan&job=1")
+  tab.resize(width, height)
+  places = tab.bounding_boxes(css("#tally, #tools"))
+  for key in ["3", "3", "q", "3"] { tab.press(key) }
+  expect (times_said(tab, pick_first), times_said(tab, still_labelled)) == (0, 1)
+
+  // A notice that moved the controls would make the next press miss.
+  expect tab.bounding_boxes(css("#tally, #tools")) == places
+  for _ in 0..12 {
+    expect not covers_controls(tab, still_labelled)
+    expect is_in_window(tab, still_labelled, width, height)
+    tab.scroll_by(css("main"), 0.0, 90.0)
+    wait(100ms)
+  }
+}
+
+test "a notice goes five seconds after the last press that raised it" {
+  tab = open_still_tab("/")
+  press_number(tab, 1)
+  wait(4s)
+  press_number(tab, 1)
+  wait(4s)
+  expect times_said(tab, pick_first) == 1
+  wait(2s)
+  expect times_said(tab, pick_first) == 0
+}
+
+test "a save that fails is reported clear of the tally and tools too, until one succeeds" {
+  unsaved = "Your changes couldn't be saved on this device."
+  tab = open_still_tab("/")
+  tab.resize(375, 667)
+  tab.set_storage_full(true)
+  for _ in 0..2 { tab.click("Hint") }
+  wait(10s)
+  expect (times_said(tab, unsaved), covers_controls(tab, unsaved)) == (1, false)
+  tab.set_storage_full(false)
+  tab.click("Hint")
+  expect times_said(tab, unsaved) == 0
 }
