@@ -60,6 +60,7 @@ The proofs say nothing of the state or the views outside site/src/rules. These a
 - A box has one number, and a number has one box, so writing it again moves it. Ink covers a box's notes until it's rubbed out, and pencilling on a box takes its ink off.
 - A jam is counted when a change stops a crane that wasn't jammed. Undo and clearing the sheet don't take back jams or hints, and both stop counting once the job is solved.
 - If another tab changes a job's sheet, this tab goes on from that sheet, and its Undo starts afresh. If this tab missed the change, a press that repeats it does nothing, and nor does Rub out on a box whose number has changed.
+- One notice shows at a time, for five seconds, and it never covers or moves the tally or the tools. If a save fails, the driver's radio says so until one succeeds.
 - A held key acts once, apart from those for Undo, Redo and stepping the replay.
 - An address that names no job opens the latest that was worked on, and is replaced by that job's own.
 - A job is dealt from its ship and its number, so a change to deal.stet or ship.stet changes the jobs under people's links and saved sheets. `stet test` pins each ship's first 50 jobs, and the two scripts pin them all.
@@ -68,4 +69,4 @@ The proofs say nothing of the state or the views outside site/src/rules. These a
 
 site/src/rules has no state or views. game.stet, crane.stet, keyboard.stet and logbook.stet hold the state, and site/src/views draws it.
 
-It uses Stet's look, icons, dialog, toasts, tooltips, shortcuts and undo. It leaves out extra/data_table, since the tally is a row of keys with nothing to sort or filter, and the tabs widget, since the ships are links to addresses.
+It uses Stet's look, icons, dialog, tooltips, shortcuts and undo. It leaves out extra/data_table, since the tally is a row of keys with nothing to sort or filter, the tabs widget, since the ships are links to addresses, and toasts, since they stack up and are fixed to the window, where the tally can scroll under them.

@@ -1,5 +1,4 @@
 import router
-import widgets/toasts
 import widgets/tooltips
 
 import ./crane
@@ -9,6 +8,7 @@ import ./logbook
 import ./rules/job { Job }
 import ./views/help { Help }
 import ./views/masthead { Masthead, address_of }
+import ./views/notice { Notice }
 import ./views/plan { Plan }
 import ./views/radio { Radio }
 import ./views/scene { Scene }
@@ -31,7 +31,6 @@ view Page() at "/" {
 
   <title>"{@job.ship.title} job {@job.number} · The Crane Driver's Tally"</title>
   <Desk key={@job.name()} job={@job}/>
-  <toasts.ToastList/>
   <tooltips.Tooltips/>
 }
 
@@ -50,6 +49,7 @@ view Desk(job: Job) {
       <Tools play={@play}/>
       <Tally play={@play}/>
       <Strip play={@play} gantry={@gantry}/>
+      <Notice text={@play.notice}/>
     </main>
     if @is_helping { <Help on.close={@is_helping = false}/> }
   </div>

@@ -1,6 +1,5 @@
 // The state of one job while it's being played.
 import extra/undo
-import widgets/toasts
 
 import ./logbook
 import ./rules/bay { BoxId }
@@ -10,6 +9,8 @@ import ./rules/job { Job }
 import ./rules/progress { Progress }
 import ./rules/sheet { Sheet }
 import ./words { letter }
+
+const time_for_a_notice = 5s
 
 pub helper game(chosen: Job) {
   live puzzle = deal(chosen.ship, chosen.number)
@@ -26,6 +27,7 @@ pub helper game(chosen: Job) {
 
   pub var picked: BoxId? = none
   pub var is_pencil = false
+  pub var notice: Text? = none
 
   // The history leads up to `own_sheet`. If another tab has changed the sheet since, Undo would
   // erase that tab's work, so the history no longer counts.
@@ -55,6 +57,14 @@ pub helper game(chosen: Job) {
 
   pub fn use_pencil(is_on: Bool) { @is_pencil = is_on }
 
+  action say(text: Text) {
+    restart if running
+
+    @notice = text
+    await sleep(time_for_a_notice)
+    @notice = none
+  }
+
   // Writes or pencils this turn's number on the picked box. If it can't be written, this picks the
   // box that has it.
   pub fn press_number(turn: Int) {
@@ -63,9 +73,9 @@ pub helper game(chosen: Job) {
     } else if @sheet.numbering[turn] is some(holder) {
       @picked = holder
     } else if @picked is some(box) {
-      toasts.show("Box {letter(box)} still has its label. Pick one that has lost it.")
+      say("Box {letter(box)} still has its label. Pick one that has lost it.")
     } else {
-      toasts.show("Pick a box first, and then its number.")
+      say("Pick a box first, and then its number.")
     }
   }
 

@@ -23,7 +23,9 @@ pub fn Record.is_clean(self) -> Bool { @jams == 0 and @hints == 0 }
 data Logbook { records: Map<Text, Record> = Map(), latest: Job = Job {} }
 Logbook is Json
 
-live saved = storage.slot("crane-drivers-tally", Logbook {})
+live saved = storage.slot("crane-drivers-tally", Logbook {}, shows_notice: false)
+
+pub live has_failed_to_save = @saved.has_failed
 
 // Takes in any save by another tab that this one hasn't heard of.
 pub fn catch_up() { @saved.read_again() }

@@ -22,7 +22,7 @@ test "on a phone, three presses with no box picked show one notice, clear of the
   expect (times_said(tab, pick_first), covers_controls(tab, pick_first)) == (1, false)
 }
 
-const still_labelled = "Box Q still has its label. Pick one that has lost it."
+const still_labelled = "Box P still has its label. Pick one that has lost it."
 
 fn is_in_window(tab: BrowserTab, text: Str, width: Int, height: Int) -> Bool {
   tab.bounding_boxes(css("body *", text: text)).all(box => {
@@ -36,7 +36,9 @@ test "at any size and scroll, just the latest notice shows, in sight and clear o
   tab = open_still_tab("/?ship=leviathan&job=1")
   tab.resize(width, height)
   places = tab.bounding_boxes(css("#tally, #tools"))
-  for key in ["3", "3", "q", "3"] { tab.press(key) }
+
+  // Number 5 is on P's label, so typing it picks P.
+  for key in ["3", "3", "5", "3"] { tab.press(key) }
   expect (times_said(tab, pick_first), times_said(tab, still_labelled)) == (0, 1)
 
   // A notice that moved the controls would make the next press miss.

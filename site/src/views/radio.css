@@ -2,6 +2,7 @@
 [role="status"] { flex: 1 1 14rem }
 p { margin: 0; font-size: 0.9rem; line-height: 1.35 }
 #advice { color: var(--ink) }
+.trouble { color: var(--bad); font-weight: 700 }
 .row { flex-wrap: nowrap; margin-left: auto; --gap: 6px }
 .primary { min-width: 10.5rem }
 

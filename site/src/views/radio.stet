@@ -2,6 +2,7 @@
 import icons { Icon }
 
 import ../game { game }
+import ../logbook
 import ../words { explain, letter, load }
 
 pub view Radio(play: game) {
@@ -20,6 +21,9 @@ pub view Radio(play: game) {
         <p id="advice">
           "Most labels have washed off. Pick a box, and then its number in the tally."
         </p>
+      }
+      if logbook.has_failed_to_save {
+        <p class="trouble">"Your changes couldn't be saved on this device."</p>
       }
     </div>
     if play.standing != :finished {
