@@ -151,3 +151,14 @@ test "the keys that step through the history or the replay go on while they're h
   hold(tab, "ctrl+shift+z")
   expect tally(tab) == "BHFJCGAED"
 }
+
+// This changes when the page scrolls.
+fn top_of_scene(tab: BrowserTab) -> F64 { tab.bounding_box(css("#scene")).y }
+
+test "in a narrow window, typing a letter and Enter leaves the crane in view" {
+  tab = open_still_tab("/")
+  tab.resize(700, 800)
+  top = top_of_scene(tab)
+  press_all(tab, "b enter")
+  expect (top_of_scene(tab), tally(tab)) == (top, "BH.J.....")
+}
