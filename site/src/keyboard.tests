@@ -162,3 +162,20 @@ test "in a narrow window, typing a letter and Enter leaves the crane in view" {
   press_all(tab, "b enter")
   expect (top_of_scene(tab), tally(tab)) == (top, "BH.J.....")
 }
+
+test "no key that plays the game scrolls the page, wherever it has been scrolled to" {
+  set_time_limit(120s)
+  (width, height, scroll) = each((700, 800, 0.0), (375, 667, 300.0), (1000, 300, 400.0))
+  tab = open_still_tab(coaster)
+  tab.resize(width, height)
+
+  // The radio's advice goes with the first mark, and the browser would scroll to make up for that.
+  press_all(tab, "a 7")
+  tab.scroll_by(css("main"), 0.0, -2000.0)
+  tab.scroll_by(css("main"), 0.0, scroll)
+  top = top_of_scene(tab)
+  for key in "a b c d e f g h j k l m space . 5 backspace ctrl+z [ ] escape".words() {
+    tab.press(key)
+    expect (key, top_of_scene(tab)) == (key, top)
+  }
+}
