@@ -61,6 +61,7 @@ The proofs say nothing of the state or the views outside site/src/rules. These a
 - A jam is counted when a change stops a crane that wasn't jammed. Undo and clearing the sheet don't take back jams or hints, and both stop counting once the job is solved.
 - If another tab changes a job's sheet, this tab goes on from that sheet, and its Undo starts afresh. If this tab missed the change, a press that repeats it does nothing, and nor does Rub out on a box whose number has changed.
 - One notice shows at a time, for five seconds, and it never covers or moves the tally or the tools. If a save fails, the driver's radio says so until one succeeds.
+- Picking a box by its letter doesn't scroll the page.
 - A held key acts once, apart from those for Undo, Redo and stepping the replay.
 - An address that names no job opens the latest that was worked on, and is replaced by that job's own.
 - A job is dealt from its ship and its number, so a change to deal.stet or ship.stet changes the jobs under people's links and saved sheets. `stet test` pins each ship's first 50 jobs, and the two scripts pin them all.

@@ -1,4 +1,5 @@
 // Playing by keyboard: a letter picks its box, and digits write a number on it.
+import browser
 import widgets/shortcuts { Command }
 
 import ./crane { crane }
@@ -48,7 +49,9 @@ pub helper keyboard(play: game, gantry: crane) {
     finish_number()
     if is_plain and box_named(key.key) is some(box) {
       play.pick(box)
-      Window.focus("box-{box}")
+
+      // Window.focus would scroll to the plan, which is far from the crane in a narrow window.
+      document.get_element_by_id("box-{box}")?.focus(prevent_scroll: true)
     } else if key.key == " " and focused_box() is some(box) {
       play.pick(box)
     } else if key.key == "Enter" and focused_box() is some(box) {
