@@ -1,14 +1,10 @@
 import test_tabs { BrowserTab, css, open_tab, wait }
 
-import ./playing { box_in, marks_on, open_still_tab, pick, solve, start_afresh, tally }
+import ./playing { box_in, marks_on, open_still_tab, pick, press_all, solve, start_afresh, tally }
 
 with test_tabs
 
 const coaster = "/?ship=coaster&job=3"
-
-fn press_all(tab: BrowserTab, keys: Str) {
-  for key in keys.words() { tab.press(key) }
-}
 
 test "a letter and a digit write a number, and Enter writes the next one" {
   tab = open_tab("/")

@@ -27,6 +27,10 @@ pub fn pick(tab: BrowserTab, letter: Str) { tab.click(box_in("#plan", letter)) }
 
 pub fn press_number(tab: BrowserTab, number: Int) { tab.click(css("#number-{number}")) }
 
+pub fn press_all(tab: BrowserTab, keys: Str) {
+  for key in keys.words() { tab.press(key) }
+}
+
 pub fn write(tab: BrowserTab, letter: Str, number: Int) {
   pick(tab, letter)
   press_number(tab, number)
