@@ -1,7 +1,8 @@
 import json
+import random
 import test_tabs { BrowserTab, css, wait }
 
-import ./playing { box_in, open_still_tab, press_all, tally }
+import ./playing { box_in, open_still_tab, press_all, press_number, tally }
 
 with test_tabs
 
@@ -65,4 +66,86 @@ test "numbers are typed in the same way in pencil" {
   tab = open_still_tab(coaster)
   press_all(tab, ". a 1 enter 3 1 1")
   expect tab.name_of(box_in("#plan", "A")) == "Box A, maybe 1, 3, 11"
+}
+
+// A player who reads the help, and clicks in the tally each number that a run of keys should write.
+type Clicker { tab: BrowserTab, numbers: List<Text>, typed: Text = "" }
+
+fn Clicker.follow(edit self, key: Str) {
+  if key.to_int() is not none {
+    @typed.add(key)
+    if not @numbers.any(number => number != @typed and number.starts_with(@typed)) { @click() }
+  } else if @typed != "" and key is "backspace" | "escape" | "ctrl+z" {
+    @typed = ""
+  } else {
+    @click()
+    if key != "enter" { @tab.press(key) }
+  }
+}
+
+fn Clicker.click(edit self) {
+  if @numbers.find(@typed) is some(turn) { press_number(@tab, turn + 1) }
+  @typed = ""
+}
+
+test "at any speed, a run of keys leaves the same marks and jams as clicking its numbers would" {
+  set_time_limit(120s)
+  (ship, boxes) = each(("barge", 9), ("coaster", 12), ("freighter", 16), ("leviathan", 20))
+  address = "/?ship={ship}&job=3"
+  tab = open_still_tab(address)
+  var clicker = Clicker {
+    tab: open_still_tab(address, browser: "clicker"),
+    numbers: List.filled_by(boxes, turn => "{turn + 1}"),
+  }
+
+  var rng = random.new(u64(boxes))
+  digits = "1 1 1 1 2 2 0 0 3 6 7 9".words().list()
+  others = "enter enter backspace escape ctrl+z ctrl+shift+z . a c f g z".words().list()
+  for _ in 0..80 {
+    keys = if rng.below(5) < 3 { digits } else { others }
+    key = keys[rng.below(keys.size)]
+
+    // With no digit waiting, what Enter does depends on the focus, which a click moves.
+    if key == "enter" and clicker.typed == "" { continue }
+    if rng.below(4) == 0 { wait(1s) }
+    tab.press(key)
+    clicker.follow(key)
+    expect (key, saved_text(tab), picked(tab))
+      == (key, saved_text(clicker.tab), picked(clicker.tab))
+  }
+}
+
+test "Enter writes a waiting digit and does nothing else, whichever button has the focus" {
+  tab = open_still_tab(coaster)
+  for button in ["Hint", "Pencil", "Clear the sheet", css("#number-5"), "Next job"] {
+    press_all(tab, "a 7 c")
+    tab.press_in(button, "1")
+    tab.press("enter")
+    expect (button, tally(tab)) == (button, "CL.D..AHB..E")
+    expect tab.attribute("Ink", "aria-pressed") == "true"
+    tab.click("Clear the sheet")
+  }
+}
+
+test "Ctrl or ⌘ leaves a digit waiting while it's down, since Undo's key may follow" {
+  tab = open_begun_coaster()
+  modifier = each("ctrl", "meta")
+  tab.press("1")
+  tab.key_down(modifier)
+  tab.key_repeat(modifier)
+  wait(1s)
+  expect (tally(tab), notice(tab)) == ("CLMD...HB..E", waiting(1))
+  tab.press("z")
+  tab.key_up(modifier)
+  expect (tally(tab), notice(tab), jams(tab)) == ("CLMD...HB..E", "", 0)
+
+  // By itself, it's a key like any other.
+  press_all(tab, "1 {modifier}")
+  expect tally(tab) == "ML.D...HB..E"
+}
+
+test "on a keyboard that needs Shift for its digits, letting go of it late changes nothing" {
+  tab = open_begun_coaster()
+  press_all(tab, "1 shift+backspace 1 shift+escape 1 shift 0")
+  expect (tally(tab), jams(tab)) == ("CL.D...HBM.E", 0)
 }
