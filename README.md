@@ -20,8 +20,7 @@ After a change to site/src/rules, also run `stet run slow/every_leviathan_job.st
 2. **May jobs repeat?** The barge's 9,999 numbers deal 7,350 different jobs, and the coaster's 9,979. The first repeats are barge 178, which is 56 again, and coaster 1635, which is 352. Dealing them afresh would change the jobs under people's links and saved sheets. "Next job" could pass over them instead.
 3. **Should each job be saved on its own?** All the sheets are one saved text. If any of it can't be read, every job opens blank, and the player isn't told. The next save moves that text to the key "crane-drivers-tally.unread". The page never writes such a text, but it would meet one if a release with a fifth ship were rolled back. A browser that's killed can also lose the last minute's work. `storage.records` would mend both, but the sheets that people have would need moving to it.
 4. **Should clearing a sheet ask first?** Undo brings it back, but not after a reload or a visit to another job.
-5. **Should a mistyped number be dropped?** On the coaster, typing 13 writes 1 and then 3, and typing 1 and Backspace writes the 1 and rubs it out. A pause of 0.7 s in the middle of 12 writes 1 and then 2. Each takes the 1 from the box that had it, and can count a jam. Refusing 13 would stop it from pencilling 1 and 3.
-6. **With reduced motion, should the Watch buttons go a turn at a time?** They jump to the end, so only the buttons that step back and forward show the turns between.
+5. **With reduced motion, should the Watch buttons go a turn at a time?** They jump to the end, so only the buttons that step back and forward show the turns between.
 
 ## The rules that it keeps
 
@@ -62,6 +61,9 @@ The proofs say nothing of the state or the views outside site/src/rules. These a
 - If another tab changes a job's sheet, this tab goes on from that sheet, and its Undo starts afresh. If this tab missed the change, a press that repeats it does nothing, and nor does Rub out on a box whose number has changed.
 - One notice shows at a time, for five seconds, and it never covers or moves the tally or the tools. If a save fails, the driver's radio says so until one succeeds.
 - Picking a box by its letter doesn't scroll the page.
+- In ink or in pencil, a digit that could begin a longer number on the ship waits, with no time limit, and shows in place of any notice. A second digit completes the number, and both are dropped if the ship has no such number. Other digits are written at once.
+- Backspace, Escape or Undo's key drops a waiting digit, and does nothing else. Enter writes it, and does nothing else. A click, or any other key but Shift, writes it and then acts as usual. Ctrl or ⌘ by itself writes it on coming up, since it may be the start of Undo's key.
+- What a run of keys writes never depends on how fast it's typed. A number that's dropped changes no mark, and counts no jam.
 - A held key acts once, apart from those for Undo, Redo and stepping the replay.
 - An address that names no job opens the latest that was worked on, and is replaced by that job's own.
 - A job is dealt from its ship and its number, so a change to deal.stet or ship.stet changes the jobs under people's links and saved sheets. `stet test` pins each ship's first 50 jobs, and the two scripts pin them all.

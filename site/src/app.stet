@@ -31,7 +31,6 @@ view Page() at "/" {
 
   <title>"{@job.ship.title} job {@job.number} · The Crane Driver's Tally"</title>
   <Desk key={@job.name()} job={@job}/>
-  <tooltips.Tooltips/>
 }
 
 view Desk(job: Job) {
@@ -40,7 +39,11 @@ view Desk(job: Job) {
   live gantry = crane.crane(@play.replay, not @play.sheet.is_blank())
   live keys = keyboard(@play, @gantry)
 
-  <div on.keydown={@keys.press(event)} on.pointerdown={@keys.finish_number()}>
+  <div
+    on.keydown={@keys.press(event)}
+    on.keyup={@keys.release(event)}
+    on.pointerdown={@keys.finish_number()}
+  >
     <Masthead job={job} on.help={@is_helping = true}/>
     <main>
       <Scene play={@play} gantry={@gantry}/>
@@ -49,8 +52,11 @@ view Desk(job: Job) {
       <Tools play={@play}/>
       <Tally play={@play}/>
       <Strip play={@play} gantry={@gantry}/>
-      <Notice text={@play.notice}/>
+      <Notice text={@keys.prompt else @play.notice}/>
     </main>
     if @is_helping { <Help on.close={@is_helping = false}/> }
+
+    // A tooltip would take the Escape that's meant to drop a waiting digit.
+    if @keys.prompt is none { <tooltips.Tooltips/> }
   </div>
 }

@@ -57,13 +57,15 @@ pub helper game(chosen: Job) {
 
   pub fn use_pencil(is_on: Bool) { @is_pencil = is_on }
 
-  action say(text: Text) {
+  pub action say(text: Text) {
     restart if running
 
     @notice = text
     await sleep(time_for_a_notice)
     @notice = none
   }
+
+  pub fn hush() { @notice = none }
 
   // Writes or pencils this turn's number on the picked box. If it can't be written, this picks the
   // box that has it.

@@ -6,8 +6,6 @@ import ./crane { crane }
 import ./game { game }
 import ./words { letter }
 
-const wait_for_second_digit = 700ms
-
 pub type Shortcut = pencil | erase | unpick | undo | redo | back | forward | hint
 
 pub const commands: List<Command<Shortcut>> = [
@@ -31,6 +29,9 @@ pub helper keyboard(play: game, gantry: crane) {
   // away from the box that has it.
   var first_digit: Int? = none
 
+  pub live prompt =
+    @first_digit.map(digit => "{digit} is waiting for a second digit. Enter writes it as it is.")
+
   pub fn press(key: KeyEvent) {
     if key.repeat {
       if @listener.press(key, commands) is some(shortcut) and repeats(shortcut) { run(shortcut) }
@@ -43,10 +44,23 @@ pub helper keyboard(play: game, gantry: crane) {
       return
     }
 
-    // Some keyboards need Shift for their digits.
-    if key.key == "Shift" { return }
-    was_typing = @first_digit is not none
-    finish_number()
+    // Some keyboards need Shift for their digits, and Ctrl or ⌘ may be the start of Undo's key.
+    if key.key is "Shift" | "Control" | "Meta" { return }
+    shortcut = @listener.press(key, commands)
+    if @first_digit is not none {
+      if shortcut == :undo or is_plain and key.key is "Backspace" | "Escape" {
+        @first_digit = none
+        return
+      }
+
+      finish_number()
+      if key.key == "Enter" {
+        // Otherwise it would also press any button that has the focus.
+        key.prevent_default()
+        return
+      }
+    }
+
     if is_plain and box_named(key.key) is some(box) {
       play.pick(box)
 
@@ -55,11 +69,15 @@ pub helper keyboard(play: game, gantry: crane) {
     } else if key.key == " " and focused_box() is some(box) {
       play.pick(box)
     } else if key.key == "Enter" and focused_box() is some(box) {
-      if was_typing { return }
       if play.picked == box { play.unload_picked() } else { play.pick(box) }
-    } else if @listener.press(key, commands) is some(shortcut) {
-      run(shortcut)
+    } else if shortcut is some(chosen) {
+      run(chosen)
     }
+  }
+
+  // If a digit is still waiting when Ctrl or ⌘ comes up, that was pressed by itself.
+  pub fn release(key: KeyEvent) {
+    if key.key is "Control" | "Meta" { finish_number() }
   }
 
   // Anything else that the player does ends the number that they were typing.
@@ -69,23 +87,16 @@ pub helper keyboard(play: game, gantry: crane) {
   }
 
   fn type_digit(digit: Int) {
-    if @first_digit is some(tens) and 10 * tens + digit <= play.clues.turns() {
-      @first_digit = none
-      play.press_number(10 * tens + digit - 1)
-      return
+    number = 10 * (@first_digit.take() else 0) + digit
+    if number == 0 { return }
+    if number > play.clues.turns() {
+      play.say("There's no number {number} on this ship.")
+    } else if 10 * number <= play.clues.turns() {
+      play.hush()
+      @first_digit = number
+    } else {
+      play.press_number(number - 1)
     }
-
-    finish_number()
-    if digit == 0 { return }
-    @first_digit = digit
-    if 10 * digit <= play.clues.turns() { finish_soon() } else { finish_number() }
-  }
-
-  action finish_soon() {
-    restart if running
-
-    await sleep(wait_for_second_digit)
-    finish_number()
   }
 
   fn focused_box() -> Int? {

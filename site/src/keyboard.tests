@@ -32,8 +32,8 @@ test "the biggest ship's last number can be typed" {
 test "a lone 1 goes on its own box, whatever ends it" {
   tab = open_tab(coaster)
   press_all(tab, "c 1")
-  match each("pause", "enter", "click") {
-    "pause" => wait(1s)
+  match each("letter", "enter", "click") {
+    "letter" => tab.press("a")
     "enter" => tab.press("enter")
     else => pick(tab, "A")
   }
@@ -59,7 +59,7 @@ fn keys_but_digits() -> List<Text> {
   shortcuts + ["enter", "shift+enter", "space", "f", "z"]
 }
 
-test "whatever key ends a number, it's just as if the player had paused first" {
+test "a key that ends a number acts as it would after Enter, and one that drops it does no more" {
   set_time_limit(120s)
   (start, focused) = each(("c", "C"), ("c", "A"), ("escape", "A"))
   (hasty, patient) = (open_still_tab(coaster), open_still_tab(coaster, browser: "patient"))
@@ -67,14 +67,17 @@ test "whatever key ends a number, it's just as if the player had paused first" {
     for tab in [hasty, patient] {
       start_afresh(tab)
       press_all(tab, start)
-      tab.press_in(box_in("#plan", focused), "1")
+      tab.focus(box_in("#plan", focused))
     }
 
-    hasty.press(key)
-    wait(1s)
+    press_all(hasty, "1 {key}")
+    if key is not "backspace" | "escape" | "ctrl+z" {
+      press_all(patient, "1 enter")
 
-    // Enter does nothing but end the number.
-    if not key.ends_with("enter") { patient.press(key) }
+      // Enter does nothing but end the number.
+      if not key.ends_with("enter") { patient.press(key) }
+    }
+
     expect (key, marks_and_pick(hasty)) == (key, marks_and_pick(patient))
   }
 }

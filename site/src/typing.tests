@@ -1,6 +1,6 @@
 import json
 import random
-import test_tabs { BrowserTab, css, wait }
+import test_tabs { BrowserTab, css, role, wait }
 
 import ./playing { box_in, open_still_tab, press_all, press_number, tally }
 
@@ -148,4 +148,25 @@ test "on a keyboard that needs Shift for its digits, letting go of it late chang
   tab = open_begun_coaster()
   press_all(tab, "1 shift+backspace 1 shift+escape 1 shift 0")
   expect (tally(tab), jams(tab)) == ("CL.D...HBM.E", 0)
+}
+
+test "Escape drops a waiting digit wherever the pointer rests, and tooltips still show afterward" {
+  tab = open_begun_coaster()
+  tab.press("1")
+  tab.hover("Undo")
+  wait(2s)
+  tab.press("escape")
+  expect (tally(tab), picked(tab), notice(tab)) == ("CLMD...HB..E", "M", "")
+  tab.hover("Rub out")
+  wait(2s)
+  expect tab.texts(role(:tooltip)) == ["Rub out"]
+}
+
+test "the help gives the rules for a waiting digit" {
+  tab = open_still_tab(coaster)
+  tab.click("How to play")
+  tab.click("Keys")
+  for rule in ["could begin a longer number waits", "drops a waiting digit", "Enter writes it"] {
+    expect tab.has_text(css("dialog"), rule)
+  }
 }

@@ -58,6 +58,12 @@ pub view Help(on.close) {
       <p>
         "Type a letter to pick that box. Then type its number, or press Enter to give it the next one."
       </p>
+      <p>
+        "In ink or in pencil, a digit that could begin a longer number waits, for as long as you like. "
+        "A second digit completes the number, and both are dropped if the ship has no such number. "
+        "Backspace, Escape or the key for Undo drops a waiting digit, and does nothing else. "
+        "Enter writes it, and so does a click or any other key but Shift."
+      </p>
       <shortcuts.Sheet commands={commands}/>
     </details>
     <footer><button class="primary" on.click={on.close()}>"To the crane"</button></footer>
