@@ -1,6 +1,6 @@
-import test_tabs { BrowserTab, css }
+import test_tabs { BrowserTab, css, wait }
 
-import ./playing { open_still_tab, tally, write }
+import ./playing { marks_on, open_still_tab, pick, tally, write }
 
 with test_tabs
 
@@ -43,4 +43,91 @@ test "a latest job that can't be read costs no sheet" {
     "/",
   )
   expect (tab.address(), tally(tab), warning(tab)) == (barge, "BHFJ.....", "")
+}
+
+// Barge 1 is solved, and barge 2 has a note. Coaster 3's part lies between them.
+fn save_around(part: Str) -> Text {
+  solved = `{"numbering": [1,7,5,8,2,6,0,4,3], "jams": 2, "hints": 1, "is_solved": true}`
+  noted = `{"notes": [[], [0, 2]]}`
+  "\{\"records\": \{\"barge-1\": {solved}, \"coaster-3\": {part}, \"barge-2\": {noted}}}"
+}
+
+test "whatever is wrong with one job's part, the others keep their marks, counts and being solved" {
+  set_time_limit(120s)
+  damaged = each(
+    `null`,
+    `[2, 99]`,
+    `{"numbering": [2.5]}`,
+    `{"notes": [7], "is_solved": true}`,
+    `{"jams": 1, "jams": 2}`,
+    `{"hints": 99999999999999999999999}`,
+    `{"jams": {"barge-1": {}, "barge-2": {}}}`,
+    `{"numbering": [2,,]}`,
+    `{"numbering": [2`,
+    `{"numbering: [2]}}}`,
+  )
+  tab = open_with_save(save_around(damaged), "/?ship=barge&job=2")
+  expect (marks_on(tab, "#plan", "B"), warning(tab)) == ("1,3", "")
+
+  // This rewrites the save.
+  tab.click("Hint")
+  tab.click("Previous job")
+  expect (tally(tab), warning(tab)) == ("BHFJCGAED", "")
+  expect tab.texts(css("#certificate p")) == ["9 boxes ashore in 15 lifts, with 2 jams and 1 hint."]
+  expect tab.texts(css(".ships small")) == ["1 solved", "12 boxes", "16 boxes", "20 boxes"]
+  tab.visit(coaster)
+  expect (tally(tab), warning(tab)) == (".L.D...HB..E", job_is_lost)
+
+  // Text that isn't JSON has to be kept in quotes.
+  expect is_saved(tab, damaged) or is_saved(tab, damaged.replace(`"`, `\"`))
+}
+
+test "nothing short of a mark replaces a job's damaged text" {
+  text = save_around(`{"jams": "x"}`)
+  tab = open_with_save(text, coaster)
+  pick(tab, "C")
+  for press in ["backspace", "ctrl+z", ".", "1", "3", "2", "escape"] { tab.press(press) }
+  tab.reload()
+  expect tab.stored(:local, key) == text and warning(tab) == job_is_lost
+}
+
+test "a job on a ship that this release hasn't got is kept for the release that has" {
+  parts = [`"tanker-1":{"numbering":[4],"notes":[],"jams":3`, `"tanker-2":{"numbering": "4 5"}`]
+  tab = open_with_save("\{\"records\": \{{parts[0]}}, {parts[1]}}}", barge)
+  write(tab, "B", 1)
+  expect parts.all(part => is_saved(tab, part)) and warning(tab) == ""
+}
+
+test "if nothing can be read the page says so, and the first mark sets that text aside" {
+  text = each("\{", "[]", `{"records": 7}`, `{"records": {"barge-1": {"numbering": [1,7`)
+  tab = open_with_save(text, barge)
+  expect warning(tab) == "Your saved work couldn't be read, so every job is blank."
+  expect tally(tab) == ".H.J....." and tab.stored(:local, key) == text
+  write(tab, "B", 1)
+  tab.reload()
+  expect (tally(tab), warning(tab)) == ("BH.J.....", "")
+  expect tab.stored(:local, "{key}.unread") == text
+}
+
+test "a save that was cut short keeps the jobs before the cut, and warns on those that it lacks" {
+  tab = open_with_save(`{"records": {"barge-1": {"numbering": [1,7,5]}, "coas`, coaster)
+  expect warning(tab) == "Some saved work couldn't be read, and it may have been this job's."
+  tab.visit(barge)
+  expect (tally(tab), warning(tab)) == ("BHFJ.....", "")
+}
+
+test "two tabs that write at the same moment beside a damaged job keep their work and its text" {
+  damaged = `{"jams": "x"}`
+  first = open_with_save(save_around(damaged), "/?ship=barge&job=2")
+  (second, third) = (open_still_tab("/?ship=freighter&job=1"), open_still_tab(coaster))
+  for tab in [first, second] { tab.click("Hint") }
+  tallies = [first, second].map(tally)
+  for tab in [first, second] { tab.reload() }
+  expect [first, second].map(tally) == tallies and is_saved(first, damaged)
+  expect warning(third) == job_is_lost
+
+  first.visit(coaster)
+  write(first, "C", 1)
+  wait(100ms)
+  expect (tally(third), warning(third)) == ("CL.D...HB..E", "")
 }
