@@ -18,9 +18,8 @@ After a change to site/src/rules, also run `stet run slow/every_leviathan_job.st
 
 1. **Should the crane take a turn that only one box could have?** The brief says that it replays as much as the answers determine. It follows only numbers that are written down, and waits at a missing one. Just one box fits 47% of the barge's unlabelled turns, and 29% of the leviathan's, so the crane would do that much of the puzzle for the player.
 2. **May jobs repeat?** The barge's 9,999 numbers deal 7,350 different jobs, and the coaster's 9,979. The first repeats are barge 178, which is 56 again, and coaster 1635, which is 352. Dealing them afresh would change the jobs under people's links and saved sheets. "Next job" could pass over them instead.
-3. **Should each job be saved on its own?** All the sheets are one saved text. If any of it can't be read, every job opens blank, and the player isn't told. The next save moves that text to the key "crane-drivers-tally.unread". The page never writes such a text, but it would meet one if a release with a fifth ship were rolled back. A browser that's killed can also lose the last minute's work. `storage.records` would mend both, but the sheets that people have would need moving to it.
-4. **Should clearing a sheet ask first?** Undo brings it back, but not after a reload or a visit to another job.
-5. **With reduced motion, should the Watch buttons go a turn at a time?** They jump to the end, so only the buttons that step back and forward show the turns between.
+3. **Should clearing a sheet ask first?** Undo brings it back, but not after a reload or a visit to another job.
+4. **With reduced motion, should the Watch buttons go a turn at a time?** They jump to the end, so only the buttons that step back and forward show the turns between.
 
 ## The rules that it keeps
 
@@ -36,6 +35,7 @@ These are proved, for any call that returns. The files are in site/src/rules.
 - **A label is never changed,** and a box that the player numbers has no second number (sheet.stet).
 - **A box keeps its pencil notes.** Writing a number changes no notes, and pencilling or rubbing out changes only that box's. Rubbing out ink leaves the notes under it (sheet.stet).
 - **A sheet is rebuilt from its saved marks just as it was.** If they can be read but some make no sense, each box gets back those that the player could have made, and no others (sheet.stet). No two jobs are saved under one name (job.stet).
+- **Marking a job changes no other job's record,** or its damaged text. When a save is taken apart into its jobs, each gets what its own part says, and a part that can't be read is kept (saves.stet). Finding the parts and writing them back are only tested.
 - **A hint never names a wrong number,** or calls a right one wrong. It lists every other box that fits the turn, and each of those does jam by the turn that it gives (hint.stet).
 
 These are checked on every deal, and it's proved that no puzzle can be made without them (puzzle.stet).
@@ -65,8 +65,14 @@ The proofs say nothing of the state or the views outside site/src/rules. These a
 - Backspace, Escape or Undo's key drops a waiting digit, and does nothing else. Enter writes it, and does nothing else. A click, or any other key but Shift, writes it and then acts as usual. Ctrl or ⌘ by itself writes it on coming up, since it may be the start of Undo's key.
 - What a run of keys writes never depends on how fast it's typed. A number that's dropped changes no mark, and counts no jam.
 - A held key acts once, apart from those for Undo, Redo and stepping the replay.
+- Damage to one job's saved work never costs another job its marks, its counts or its being solved. A job whose own part can't be read opens blank and says so, and its text is kept until that job is marked. If the latest job can't be read, barge 1 stands in for it.
+- If a save has lost its shape, as when it's cut short, each job whose part is still whole opens. Until the next mark, a job that has no part says that it may have lost its work. If nothing can be read, the page says that, and the next mark moves the text to the key "crane-drivers-tally.unread".
 - An address that names no job opens the latest that was worked on, and is replaced by that job's own.
 - A job is dealt from its ship and its number, so a change to deal.stet or ship.stet changes the jobs under people's links and saved sheets. `stet test` pins each ship's first 50 jobs, and the two scripts pin them all.
+
+## Limits
+
+A browser that's killed can lose its last minute of work.
 
 ## The code
 

@@ -109,6 +109,13 @@ test "if nothing can be read the page says so, and the first mark sets that text
   expect tab.stored(:local, "{key}.unread") == text
 }
 
+test "a job that has been marked isn't called blank, even if the mark couldn't be saved" {
+  tab = open_with_save("\{", barge)
+  tab.set_storage_full(true)
+  write(tab, "B", 1)
+  expect warning(tab) == "Your changes couldn't be saved on this device."
+}
+
 test "a save that was cut short keeps the jobs before the cut, and warns on those that it lacks" {
   tab = open_with_save(`{"records": {"barge-1": {"numbering": [1,7,5]}, "coas`, coaster)
   expect warning(tab) == "Some saved work couldn't be read, and it may have been this job's."

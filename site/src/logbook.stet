@@ -1,29 +1,18 @@
 // What the browser keeps of the player's work, on every job.
-import json { Json }
 import storage
 
-import ./rules/clues { Numbering }
 import ./rules/job { Job }
+import ./rules/saves { Logbook, Record, read_logbook, write_logbook }
 import ./rules/sheet { Sheet }
 import ./rules/ship { Ship }
 
-// A job stays solved even if its sheet is cleared afterward, and `jams` and `hints` stop counting.
-pub data Record {
-  numbering: Numbering = [],
-  notes: List<List<Int>> = [],
-  jams: Int = 0,
-  hints: Int = 0,
-  is_solved: Bool = false,
-}
-
-Record is Json
-
-pub fn Record.is_clean(self) -> Bool { @jams == 0 and @hints == 0 }
-
-data Logbook { records: Map<Text, Record> = Map(), latest: Job = Job {} }
-Logbook is Json
-
-live saved = storage.slot("crane-drivers-tally", Logbook {}, shows_notice: false)
+live saved = storage.slot(
+  "crane-drivers-tally",
+  Logbook {},
+  from_text: read_logbook,
+  to_text: write_logbook,
+  shows_notice: false,
+)
 
 pub live has_failed_to_save = @saved.has_failed
 
@@ -33,6 +22,16 @@ pub fn catch_up() { @saved.read_again() }
 pub fn latest_job() -> Job { @saved.value.latest }
 
 pub fn record_of(job: Job) -> Record { @saved.value.records.get(job.name()) else Record {} }
+
+// Why a job is blank although it may have been worked on.
+pub type Loss = everything | this_job | perhaps_this_job
+
+pub fn loss_of(job: Job) -> Loss? {
+  if @saved.value.records.has(job.name()) { return none }
+  if @saved.is_unreadable { return :everything }
+  if @saved.value.damaged.has(job.name()) { return :this_job }
+  if @saved.value.is_torn { :perhaps_this_job } else { none }
+}
 
 pub fn solved_count(ship: Ship) -> Int {
   @saved.value.records.count(
@@ -47,16 +46,5 @@ pub fn first_unsolved(ship: Ship) -> Job {
 }
 
 pub fn save(job: Job, sheet: Sheet, is_solved: Bool, is_jam: Bool = false, is_hint: Bool = false) {
-  @saved.change(logbook => {
-    edit record = logbook.records.get_or_insert(job.name(), Record {})
-    record.numbering = sheet.numbering
-    record.notes = sheet.notes
-    if not record.is_solved {
-      if is_jam { record.jams += 1 }
-      if is_hint { record.hints += 1 }
-      record.is_solved = is_solved
-    }
-
-    logbook.latest = job
-  })
+  @saved.change(logbook => logbook.enter(job, sheet, is_solved, is_jam, is_hint))
 }

@@ -2,7 +2,7 @@
 import icons { Icon }
 
 import ../game { game }
-import ../logbook { Record }
+import ../rules/saves { Record }
 import ./harbor { Harbor }
 import ./masthead { JobLink }
 

@@ -2,7 +2,7 @@
 import icons { Icon }
 
 import ../game { game }
-import ../logbook
+import ../logbook { Loss }
 import ../words { explain, letter, load }
 
 pub view Radio(play: game) {
@@ -15,7 +15,9 @@ pub view Radio(play: game) {
     <span class="speaker"><Icon name={icons.radio}/></span>
     <div role="status">
       <p id="report"><Report play={play}/></p>
-      if play.hint is some(hint) {
+      if logbook.loss_of(play.job) is some(loss) {
+        <p class="trouble">{warning(loss)}</p>
+      } else if play.hint is some(hint) {
         <p id="advice">"Hint: {explain(hint)}"</p>
       } else if play.sheet.is_blank() {
         <p id="advice">
@@ -45,6 +47,12 @@ pub view Radio(play: game) {
       </div>
     }
   </div>
+}
+
+table warning(loss: Loss) -> Str {
+  :everything       => "Your saved work couldn't be read, so every job is blank."
+  :this_job         => "This job's saved work couldn't be read, so its sheet is blank."
+  :perhaps_this_job => "Some saved work couldn't be read, and it may have been this job's."
 }
 
 view Report(play: game) {
