@@ -1,6 +1,6 @@
 import test_tabs { BrowserTab, becomes_true, css, open_blank_tab, open_tab, wait }
 
-import ./playing { box_in, marks_on, pick, solve, stacks_in, write }
+import ./playing { box_in, marks_on, open_still_tab, pick, solve, stacks_in, write }
 
 with test_tabs
 
@@ -99,4 +99,26 @@ test "a box is drawn in its place until it's grabbed, and on the truck once it's
     2s,
     () => tab.attribute(css("#lifted .box"), "transform") == "translate(428 -162)",
   )
+}
+
+// The count of boxes ashore in the middle of each of the next few seconds.
+fn ashore_each_second(tab: BrowserTab, seconds: Int) -> List<Text> {
+  List.filled_by(seconds, _ => {
+    wait(500ms)
+    count = ashore(tab).cut(' ').0
+    wait(500ms)
+    "{count}"
+  })
+}
+
+test "with reduced motion, the Watch buttons show each bay in turn" {
+  tab = open_still_tab("/")
+  write(tab, "B", 1)
+  write(tab, "F", 3)
+  wait(100ms)
+  expect ashore(tab) == "4 of 9 ashore"
+  tab.click("Watch from the start")
+  expect ashore_each_second(tab, 6) == ["0", "1", "2", "3", "4", "4"]
+  tab.click("Watch turn 2")
+  expect ashore_each_second(tab, 3) == ["1", "2", "2"]
 }
