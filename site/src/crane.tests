@@ -122,3 +122,44 @@ test "with reduced motion, the Watch buttons show each bay in turn" {
   tab.click("Watch turn 2")
   expect ashore_each_second(tab, 3) == ["1", "2", "2"]
 }
+
+test "with reduced motion, every Watch button holds each of the strip's bays still for a second" {
+  set_time_limit(120s)
+  tab = open_still_tab("/")
+  solve(tab)
+  buttons = [("Watch from the start", 0, 9)]
+    + List.filled_by(9, turn => ("Watch turn {turn + 1}", turn, turn + 1))
+  for (button, from, until) in buttons {
+    tab.click(button)
+    for second in 0..=until - from + 1 {
+      turn = min(from + second, until)
+      expected = (button, "{turn} of 9 ashore", stacks_in(tab, "#frame-{turn + 1}"), 0)
+      for pause in [300ms, 500ms] {
+        wait(pause)
+        expect (button, ashore(tab), stacks_in(tab, "#aboard"), tab.count(css("#lifted")))
+          == expected
+      }
+
+      wait(200ms)
+    }
+  }
+}
+
+test "with reduced motion, a number or another control cuts watching short at once" {
+  tab = open_still_tab("/")
+  write(tab, "B", 1)
+  write(tab, "F", 3)
+  for (button, expected) in [
+    ("Forward a turn", "2 2"),
+    ("Back a turn", "0 0"),
+    ("Skip to the latest turn", "4 4"),
+    ("Watch turn 3", "2 3"),
+    ("Hint", "5 5"),
+    ("Undo", "4 4"),
+  ] {
+    tab.click("Watch from the start")
+    wait(1700ms)
+    tab.click(button)
+    expect (button, ashore_each_second(tab, 2).join(" ")) == (button, expected)
+  }
+}
