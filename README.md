@@ -19,7 +19,6 @@ After a change to site/src/rules, also run `stet run slow/every_leviathan_job.st
 1. **Should the crane take a turn that only one box could have?** The brief says that it replays as much as the answers determine. It follows only numbers that are written down, and waits at a missing one. Just one box fits 47% of the barge's unlabelled turns, and 29% of the leviathan's, so the crane would do that much of the puzzle for the player.
 2. **May jobs repeat?** The barge's 9,999 numbers deal 7,350 different jobs, and the coaster's 9,979. The first repeats are barge 178, which is 56 again, and coaster 1635, which is 352. Dealing them afresh would change the jobs under people's links and saved sheets. "Next job" could pass over them instead.
 3. **Should clearing a sheet ask first?** Undo brings it back, but not after a reload or a visit to another job.
-4. **With reduced motion, should the Watch buttons go a turn at a time?** They jump to the end, so only the buttons that step back and forward show the turns between.
 
 ## The rules that it keeps
 
@@ -64,6 +63,7 @@ The proofs say nothing of the state or the views outside site/src/rules. These a
 - In ink or in pencil, a digit that could begin a longer number on the ship waits, with no time limit, and shows in place of any notice. A second digit completes the number, and both are dropped if the ship has no such number. Other digits are written at once.
 - Backspace, Escape or Undo's key drops a waiting digit, and does nothing else. Enter writes it, and does nothing else. A click, or any other key but Shift, writes it and then acts as usual. Ctrl or ⌘ by itself writes it on coming up, since it may be the start of Undo's key.
 - What a run of keys writes never depends on how fast it's typed. A number that's dropped changes no mark, and counts no jam.
+- With reduced motion, the Watch buttons show each bay for a second, with nothing sliding. Writing a number, or stepping the replay, jumps at once.
 - A held key acts once, apart from those for Undo, Redo and stepping the replay.
 - Damage to one job's saved work never costs another job its marks, its counts or its being solved. A job whose own part can't be read opens blank and says so, and its text is kept until that job is marked. If the latest job can't be read, barge 1 stands in for it.
 - If a save has lost its shape, as when it's cut short, each job whose part is still whole opens. Until the next mark, a job that has no part says that it may have lost its work. If nothing can be read, the page says that, and the next mark moves the text to the key "crane-drivers-tally.unread".

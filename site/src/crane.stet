@@ -3,6 +3,7 @@ import ./rules/playhead { Playhead }
 import ./rules/replay { Replay }
 
 const ms_for_a_lift = 1300.0
+const ms_for_a_still_bay = 1000.0
 
 // A job that's resumed opens at its latest turn, and a new one acts out any that its labels give.
 pub helper crane(replay: Replay, is_resumed: Bool) {
@@ -10,6 +11,10 @@ pub helper crane(replay: Replay, is_resumed: Bool) {
 
   // The turn that the player has asked the crane to stop at.
   var hold: Int? = none
+
+  // With reduced motion, the crane jumps to its goal unless the player has asked to watch. Then
+  // this is how long the bay has been showing.
+  var watched_ms: F64? = none
 
   pub live playhead = @last_playhead.following(replay)
   live goal = min(@hold else replay.turns(), replay.turns())
@@ -21,6 +26,7 @@ pub helper crane(replay: Replay, is_resumed: Bool) {
 
     @last_playhead = @playhead
     @hold = none
+    @watched_ms = none
   }
 
   task drive {
@@ -36,7 +42,7 @@ pub helper crane(replay: Replay, is_resumed: Bool) {
 
   fn advance(ms: F64) {
     if Window.matches_media("(prefers-reduced-motion: reduce)") {
-      @last_playhead = Playhead.at(replay, @goal)
+      advance_without_motion(ms)
     } else if @is_moving {
       // The driver hurries when there's a backlog.
       haste = min(1.0 + 0.4 * F64(@goal - @playhead.turn - 1), 3.5)
@@ -44,10 +50,19 @@ pub helper crane(replay: Replay, is_resumed: Bool) {
     }
   }
 
+  fn advance_without_motion(ms: F64) {
+    match @watched_ms {
+      none => @last_playhead = Playhead.at(replay, @goal)
+      some(shown) if shown + ms < ms_for_a_still_bay => @watched_ms = shown + ms
+      else => show(min(@playhead.turn + 1, @goal), @goal)
+    }
+  }
+
   // Jumps to the start of one turn, and plays until the start of another.
   pub fn show(from: Int, until: Int) {
     @last_playhead = Playhead.at(replay, from)
     @hold = until
+    @watched_ms = 0.0
   }
 
   pub fn watch_again() { show(0, replay.turns()) }
@@ -59,5 +74,8 @@ pub helper crane(replay: Replay, is_resumed: Bool) {
     show(turn, turn)
   }
 
-  pub fn step_forward() { @hold = @playhead.turn + 1 }
+  pub fn step_forward() {
+    @hold = @playhead.turn + 1
+    @watched_ms = none
+  }
 }
