@@ -9,10 +9,8 @@ It's written in Stet, whose pages are experimental. It has only been tried in Ch
     stet run --watch     # serves it at http://127.0.0.1:8080
     stet prove           # proves the claims
     stet test            # needs Node 22.15 or later, and Chromium
-    stet test --scripts  # also deals every job but the leviathan's
+    stet test --scripts  # also deals every job
     stet release         # writes the site to site/dist
-
-After a change to site/src/rules, also run `stet run slow/every_leviathan_job.stet --release`, which takes about a minute on four cores.
 
 ## Questions for the owner
 
@@ -47,7 +45,7 @@ These are checked on every deal, and it's proved that no puzzle can be made with
 
 The proofs say nothing of the state or the views outside site/src/rules. These are only tested.
 
-- The dealer always comes up with a puzzle, and it's the one that was released. test/every_job.stet and slow/every_leviathan_job.stet deal all 39,996 jobs, as native code, and the page tests compare a few on each ship with what the browser deals. A second crane, which shares no code with the first, searches every order of some jobs on each ship.
+- The dealer always comes up with a puzzle, and it's the one that was released. The scripts in test/ deal all 39,996 jobs, as native code, and the page tests compare a few on each ship with what the browser deals. A second crane, which shares no code with the first, searches every order of some jobs on each ship.
 - The page hands the rules the right sheet and puzzle, and uses what they return (game.stet, crane.stet).
 - All that's drawn or said: the strip, the crane's movements, and the words of the reports, the hints and the help. That includes a moved box showing its letter and its pencil notes in every view. drawings.tests plays a job on each ship, and reads every frame back against a plain crane.
 - Writing to the browser's storage and reading it back, Undo, two tabs at once, the keys, the address, the counts of jams and hints, and fitting a small screen.
@@ -68,7 +66,7 @@ The proofs say nothing of the state or the views outside site/src/rules. These a
 - Damage to one job's saved work never costs another job its marks, its counts or its being solved. A job whose own part can't be read opens blank and says so, and its text is kept until that job is marked. If the latest job can't be read, barge 1 stands in for it.
 - If a save has lost its shape, as when it's cut short, each job whose part is still whole opens. Until the next mark, a job that has no part says that it may have lost its work. If nothing can be read, the page says that, and the next mark moves the text to the key "crane-drivers-tally.unread".
 - An address that names no job opens the latest that was worked on, and is replaced by that job's own.
-- A job is dealt from its ship and its number, so a change to deal.stet or ship.stet changes the jobs under people's links and saved sheets. `stet test` pins each ship's first 50 jobs, and the two scripts pin them all.
+- A job is dealt from its ship and its number, so a change to deal.stet or ship.stet changes the jobs under people's links and saved sheets. `stet test` pins each ship's first 50 jobs, and the scripts in test/ pin them all.
 
 ## Limits
 

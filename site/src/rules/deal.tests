@@ -43,7 +43,7 @@ test "the first jobs all differ" {
 }
 
 // Links and saved sheets name a job by its ship and number alone. This is the quick check that
-// those jobs haven't changed, and the scripts in test/ and slow/ do all of them.
+// those jobs haven't changed, and the scripts in test/ do all of them.
 fn digest_of_first_jobs(ship: Ship) -> Text {
   var hash = sha256.Sha256()
   for number in 1..=50 {

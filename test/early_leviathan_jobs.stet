@@ -1,0 +1,5 @@
+import ./every_job { has_released_jobs }
+
+fn main() -> u8 {
+  if has_released_jobs(:early_leviathan) { 0 } else { 1 }
+}
