@@ -30,7 +30,7 @@ pub helper keyboard(play: game, gantry: crane) {
   var first_digit: Int? = none
 
   pub live prompt =
-    @first_digit.map(digit => "{digit} is waiting for a second digit. Enter writes it as it is.")
+    @first_digit.map(digit => "{digit} is waiting for a second digit. Enter writes it.")
 
   pub fn press(key: KeyEvent) {
     if key.repeat {

@@ -26,9 +26,7 @@ fn picked(tab: BrowserTab) -> Text { tab.texts(css("#plan [aria-pressed=true] .l
 
 fn notice(tab: BrowserTab) -> Text { tab.texts(css("#notice p")).join("") }
 
-fn waiting(digit: Int) -> Text {
-  "{digit} is waiting for a second digit. Enter writes it as it is."
-}
+fn waiting(digit: Int) -> Text { "{digit} is waiting for a second digit. Enter writes it." }
 
 test "a first digit waits for as long as it takes to type the second" {
   tab = open_begun_coaster()
