@@ -12,12 +12,6 @@ It's written in Stet, whose pages are experimental. It has only been tried in Ch
     stet test --scripts  # also deals every job
     stet release         # writes the site to site/dist
 
-## Questions for the owner
-
-1. **Should the crane take a turn that only one box could have?** The brief says that it replays as much as the answers determine. It follows only numbers that are written down, and waits at a missing one. Just one box fits 47% of the barge's unlabelled turns, and 29% of the leviathan's, so the crane would do that much of the puzzle for the player.
-2. **May jobs repeat?** The barge's 9,999 numbers deal 7,350 different jobs, and the coaster's 9,979. The first repeats are barge 178, which is 56 again, and coaster 1635, which is 352. Dealing them afresh would change the jobs under people's links and saved sheets. "Next job" could pass over them instead.
-3. **Should clearing a sheet ask first?** Undo brings it back, but not after a reload or a visit to another job.
-
 ## The rules that it keeps
 
 These are proved, for any call that returns. The files are in site/src/rules.
@@ -32,7 +26,7 @@ These are proved, for any call that returns. The files are in site/src/rules.
 - **A label is never changed,** and a box that the player numbers has no second number (sheet.stet).
 - **A box keeps its pencil notes.** Writing a number changes no notes, and pencilling or rubbing out changes only that box's. Rubbing out ink leaves the notes under it (sheet.stet).
 - **A sheet is rebuilt from its saved marks just as it was.** If they can be read but some make no sense, each box gets back those that the player could have made, and no others (sheet.stet). No two jobs are saved under one name (job.stet).
-- **Marking a job changes no other job's record,** or its damaged text. When a save is taken apart into its jobs, each gets what its own part says, and a part that can't be read is kept (saves.stet). Finding the parts and writing them back are only tested.
+- **Marking a job changes no other job's record,** or its damaged text. When a save is taken apart into its jobs, each gets what its own part says, and a part that can't be read is kept (saves.stet). Finding the parts, writing them back, and the shortcut that reads a sound save whole are only tested.
 - **A hint never names a wrong number,** or calls a right one wrong. It lists every other box that fits the turn, and each of those does jam by the turn that it gives (hint.stet).
 
 These are checked on every deal, and it's proved that no puzzle can be made without them (puzzle.stet).
@@ -48,13 +42,15 @@ The proofs say nothing of the state or the views outside site/src/rules. These a
 - The dealer always comes up with a puzzle, and it's the one that was released. The scripts in test/ deal all 39,996 jobs, as native code, and the page tests compare a few on each ship with what the browser deals. A second crane, which shares no code with the first, searches every order of some jobs on each ship.
 - The page hands the rules the right sheet and puzzle, and uses what they return (game.stet, crane.stet).
 - All that's drawn or said: the strip, the crane's movements, and the words of the reports, the hints and the help. That includes a moved box showing its letter and its pencil notes in every view. drawings.tests plays a job on each ship, and reads every frame back against a plain crane.
-- Writing to the browser's storage and reading it back, Undo, two tabs at once, the keys, the address, the counts of jams and hints, and fitting a small screen.
+- Writing to the browser's storage and reading it back, Undo, two tabs at once, the keys and typed numbers, the notices, the address, the counts of jams and hints, and fitting a small screen.
 
 ## What the brief left open
 
+- The crane follows only written numbers, and waits at a missing one even where one box alone fits.
 - The crane stops before a turn that wouldn't match the log, and also if no box could take the next turn. Both are jams.
 - A box has one number, and a number has one box, so writing it again moves it. Ink covers a box's notes until it's rubbed out, and pencilling on a box takes its ink off.
 - A jam is counted when a change stops a crane that wasn't jammed. Undo and clearing the sheet don't take back jams or hints, and both stop counting once the job is solved.
+- Clearing a sheet doesn't ask first, since Undo brings it back.
 - If another tab changes a job's sheet, this tab goes on from that sheet, and its Undo starts afresh. If this tab missed the change, a press that repeats it does nothing, and nor does Rub out on a box whose number has changed.
 - One notice shows at a time, for five seconds, and it never covers or moves the tally or the tools. If a save fails, the driver's radio says so until one succeeds.
 - Picking a box by its letter doesn't scroll the page.
@@ -66,6 +62,7 @@ The proofs say nothing of the state or the views outside site/src/rules. These a
 - Damage to one job's saved work never costs another job its marks, its counts or its being solved. A job whose own part can't be read opens blank and says so, and its text is kept until that job is marked. If the latest job can't be read, barge 1 stands in for it.
 - If a save has lost its shape, as when it's cut short, each job whose part is still whole opens. Until the next mark, a job that has no part says that it may have lost its work. If nothing can be read, the page says that, and the next mark moves the text to the key "crane-drivers-tally.unread".
 - An address that names no job opens the latest that was worked on, and is replaced by that job's own.
+- Jobs may repeat, as barge 178 does 56, and they stay as they're dealt.
 - A job is dealt from its ship and its number, so a change to deal.stet or ship.stet changes the jobs under people's links and saved sheets. `stet test` pins each ship's first 50 jobs, and the scripts in test/ pin them all.
 
 ## Limits
