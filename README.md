@@ -58,7 +58,7 @@ The proofs say nothing of the state or the views outside site/src/rules. These a
 - Backspace, Escape or Undo's key drops a waiting digit, and does nothing else. Enter writes it, and does nothing else. A click, or any other key but Shift, writes it and then acts as usual. Ctrl or ⌘ by itself writes it on coming up, since it may be the start of Undo's key.
 - What a run of keys writes never depends on how fast it's typed. A number that's dropped changes no mark, and counts no jam.
 - With reduced motion, the Watch buttons show each bay for a second, with nothing sliding. Writing a number, or stepping the replay, jumps at once.
-- A held key acts once, apart from those for Undo, Redo and stepping the replay.
+- A held key acts once, apart from those for Undo, Redo and stepping the replay. Each repeat of those counts as another press.
 - Damage to one job's saved work never costs another job its marks, its counts or its being solved. A job whose own part can't be read opens blank and says so, and its text is kept until that job is marked. If the latest job can't be read, barge 1 stands in for it.
 - If a save has lost its shape, as when it's cut short, each job whose part is still whole opens. Until the next mark, a job that has no part says that it may have lost its work. If nothing can be read, the page says that, and the next mark moves the text to the key "crane-drivers-tally.unread".
 - An address that names no job opens the latest that was worked on, and is replaced by that job's own.
@@ -67,7 +67,8 @@ The proofs say nothing of the state or the views outside site/src/rules. These a
 
 ## Limits
 
-A browser that's killed can lose its last minute of work.
+- A browser that's killed can lose its last minute of work.
+- If damage turns one job's name into another's, there's no telling which part is whose, so that job gets the first that can be read.
 
 ## The code
 
