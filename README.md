@@ -2,7 +2,7 @@
 
 A logic puzzle. A crane unloaded a ship in numbered order, first lifting any boxes in the way onto the shortest other stack, with ties going left. Most of the numbers have washed off. From the starting stacks, and the driver's tally of how many boxes were moved on each turn, work out every box's number.
 
-Pick a box in any picture, and then its number in the tally, in ink or in pencil. The crane replays as far as your numbers go, and a strip shows the bay before each turn. Hints explain the next deduction. There are four ships, of 9 to 20 boxes, with 9,999 jobs each. A job's address can be sent to a friend, and your work is kept in the browser. "How to play" has a worked turn and the keys.
+Pick a box in any picture, and then its number in the tally, in ink, pencil or chalk. The crane replays as far as your numbers go, and a strip shows the bay before each turn. Chalk is for dry runs, whose jams aren't counted. Hints explain the next deduction. There are four ships, of 9 to 20 boxes, with 9,999 jobs each. A job's address can be sent to a friend, and your work is kept in the browser. "How to play" has a worked turn and the keys.
 
 It's written in Stet, whose pages are experimental. It has only been tried in Chromium.
 
@@ -44,18 +44,39 @@ The proofs say nothing of the state or the views outside site/src/rules. These a
 - All that's drawn or said: the strip, the crane's movements, and the words of the reports, the hints and the help. That includes a moved box showing its letter and its pencil notes in every view. drawings.tests plays a job on each ship, and reads every frame back against a plain crane.
 - Writing to the browser's storage and reading it back, Undo, two tabs at once, the keys and typed numbers, the notices, the address, the counts of jams and hints, and fitting a small screen.
 
+## Chalk
+
+These must always hold.
+
+- Chalking and wiping never change a label, an inked number or a pencil note, and never count a jam or solve a job.
+- A dry run moves the boxes, and stops, exactly as the same numbers would in ink.
+- Across labels, ink and chalk, a box has one number at most, and a number one box.
+
+This is how it works.
+
+- The comma key takes up chalk, or ink if chalk is in hand. With chalk in hand, every way of numbering a box writes chalk, but a hint always writes ink.
+- Chalk moves and comes off as ink does, and covers a box's notes in the same way. It's refused on a box or a number that has a label or ink. Ink replaces any chalk on its box or its number.
+- A chalked number is on a round slate with a dashed edge, and the tally shows its box as a small letter. A screen reader says that it's chalk.
+- The crane, the strip, the radio and the replay's controls follow labels, ink and chalk together. So the next number, which Enter gives, is the one at which the dry run has stopped, whichever tool is in hand. The strip marks each bay that the ink alone wouldn't reach.
+- If the ink alone jams, that's the jam that's reported. Any other is reported as a dry run's, and isn't counted. Hints and being solved go by labels and ink alone.
+- "Wipe chalk" (the - key) removes all of it, and "Ink it in" (the = key) turns all of it to ink, unless the crane is jammed. Each is one step for Undo, and leaves the same tool in hand. Clearing the sheet clears chalk too.
+- Chalk is saved with the sheet. Saved chalk that clashes with a label or ink is dropped.
+- A dry run is counted when a mark puts chalk on a sheet that had none. Undo, Redo and clearing never change that count, and it stops once the job is solved. The certificate gives it unless it's zero, and it doesn't spoil a clean tally.
+
 ## What the brief left open
 
 - The crane follows only written numbers, and waits at a missing one even where one box alone fits.
 - The crane stops before a turn that wouldn't match the log, and also if no box could take the next turn. Both are jams.
 - A box has one number, and a number has one box, so writing it again moves it. Ink covers a box's notes until it's rubbed out, and pencilling on a box takes its ink off.
-- A jam is counted when a change stops a crane that wasn't jammed. Undo and clearing the sheet don't take back jams or hints, and both stop counting once the job is solved.
+- A jam is counted when a change makes the ink jam, and it didn't before. Undo and clearing the sheet don't take back jams or hints, and both stop counting once the job is solved.
 - Clearing a sheet doesn't ask first, since Undo brings it back.
 - If another tab changes a job's sheet, this tab goes on from that sheet, and its Undo starts afresh. If this tab missed the change, a press that repeats it does nothing, and nor does Rub out on a box whose number has changed.
+- If the picked box can't take a number, a notice says why, and the pick moves to any box that has that number.
 - One notice shows at a time, for five seconds, and it never covers or moves the tally or the tools. If a save fails, the driver's radio says so until one succeeds.
+- At 1366 by 650, the strip, the tally and the tools all fit the window, on every ship. At 375 by 667, the barge's tally and tools do. The harbor shrinks to make room.
 - Picking a box by its letter doesn't scroll the page.
-- In ink or in pencil, a digit that could begin a longer number on the ship waits, with no time limit, and shows in place of any notice. A second digit completes the number, and both are dropped if the ship has no such number. Other digits are written at once.
-- Backspace, Escape or Undo's key drops a waiting digit, and does nothing else. Enter writes it, and does nothing else. A click, or any other key but Shift, writes it and then acts as usual. Ctrl or ⌘ by itself writes it on coming up, since it may be the start of Undo's key.
+- With any tool, a digit that could begin a longer number on the ship waits, with no time limit, and shows in place of any notice. A second digit completes the number, and both are dropped if the ship has no such number. Other digits are written at once.
+- Backspace, Escape, Undo's key, or the Undo or Rub out button drops a waiting digit, and does nothing else. Enter writes it, and does nothing else. Any other click, or any other key but Shift, writes it and then acts as usual. Ctrl or ⌘ by itself writes it on coming up, since it may be the start of Undo's key.
 - What a run of keys writes never depends on how fast it's typed. A number that's dropped changes no mark, and counts no jam.
 - With reduced motion, the Watch buttons show each bay for a second, with nothing sliding. Writing a number, or stepping the replay, jumps at once.
 - A held key acts once, apart from those for Undo, Redo and stepping the replay. Each repeat of those counts as another press.
