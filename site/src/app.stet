@@ -49,7 +49,7 @@ view Desk(job: Job) {
       <Scene play={@play} gantry={@gantry}/>
       <Radio play={@play}/>
       <Plan play={@play}/>
-      <Tools play={@play}/>
+      <Tools play={@play} keys={@keys}/>
       <Tally play={@play}/>
       <Strip play={@play} gantry={@gantry}/>
       <Notice text={@keys.prompt else @play.notice}/>

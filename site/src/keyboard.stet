@@ -86,6 +86,9 @@ pub helper keyboard(play: game, gantry: crane) {
     play.press_number(number - 1)
   }
 
+  // Returns false if no digit was waiting.
+  pub fn drop_digit() -> Bool { @first_digit.take() is not none }
+
   fn type_digit(digit: Int) {
     number = 10 * (@first_digit.take() else 0) + digit
     if number == 0 { return }

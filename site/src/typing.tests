@@ -52,6 +52,36 @@ test "a number that the ship hasn't got is dropped, and so is a digit that's tak
   expect jams(tab) == 0
 }
 
+test "the Undo and Rub out buttons only drop a waiting digit, however they're pressed" {
+  set_time_limit(120s)
+  how = each("click", "space")
+  tab = open_begun_coaster()
+  for (keys, button) in [("g 1", "Undo"), ("1", "Rub out"), ("m 1", "Rub out")] {
+    press_all(tab, keys)
+    if how == "click" { tab.click(button) } else { tab.press_in(button, "space") }
+    expect (button, tally(tab), notice(tab), jams(tab)) == (button, "CLMD...HB..E", "", 0)
+  }
+
+  // With no digit waiting, they act as usual.
+  tab.click("Rub out")
+  expect tally(tab) == "CL.D...HB..E"
+  tab.click("Undo")
+  expect tally(tab) == "CLMD...HB..E"
+}
+
+test "those buttons drop a digit even when there's nothing to undo or rub out" {
+  (keys, button) = each(("g 1", "Undo"), ("1", "Rub out"))
+  tab = open_still_tab(coaster)
+  expect tab.is_disabled(button)
+  press_all(tab, keys)
+  tab.click(button)
+  expect (tally(tab), notice(tab)) == (".L.D...HB..E", "") and tab.is_disabled(button)
+
+  // The keys still work, though the button that had the focus is disabled.
+  press_all(tab, "a 7")
+  expect tally(tab) == ".L.D..AHB..E"
+}
+
 test "on the leviathan a 2 waits as well, and 21 is dropped" {
   tab = open_still_tab(leviathan)
   press_all(tab, "f 2 1")

@@ -61,8 +61,8 @@ pub view Help(on.close) {
       <p>
         "In ink or in pencil, a digit that could begin a longer number waits, for as long as you like. "
         "A second digit completes the number, and both are dropped if the ship has no such number. "
-        "Backspace, Escape or the key for Undo drops a waiting digit, and does nothing else. "
-        "Enter writes it, and so does a click or any other key but Shift."
+        "Escape, Undo or Rub out, by key or by button, drops a waiting digit, and does nothing else. "
+        "Enter writes it, and so does any other click, or any other key but Shift."
       </p>
       <shortcuts.Sheet commands={commands}/>
     </details>

@@ -2,8 +2,9 @@
 import icons { Icon }
 
 import ../game { game }
+import ../keyboard { keyboard }
 
-pub view Tools(play: game) {
+pub view Tools(play: game, keys: keyboard) {
   <div id="tools">
     <div class="segmented" role="group" aria-label="Write with">
       <button aria-pressed={not play.is_pencil} on.click={play.use_pencil(false)}>
@@ -14,12 +15,12 @@ pub view Tools(play: game) {
       </button>
     </div>
     <div class="edits">
-      <Tool label="Rub out" disabled={play.picked is none} on.click={play.erase()}>
+      <TakeBack keys={keys} label="Rub out" can_act={play.picked is not none} on.act={play.erase()}>
         <Icon name={icons.eraser}/>
-      </Tool>
-      <Tool label="Undo" disabled={not play.can_undo} on.click={play.undo()}>
+      </TakeBack>
+      <TakeBack keys={keys} label="Undo" can_act={play.can_undo} on.act={play.undo()}>
         <Icon name={icons.undo_2}/>
-      </Tool>
+      </TakeBack>
       <Tool label="Redo" disabled={not play.can_redo} on.click={play.redo()}>
         <Icon name={icons.redo_2}/>
       </Tool>
@@ -28,6 +29,20 @@ pub view Tools(play: game) {
       </Tool>
     </div>
   </div>
+}
+
+// While a digit is waiting, this only drops it. The page mustn't hear the start of the press, or it
+// would write the digit first.
+view TakeBack(keys: keyboard, label: Str, can_act: Bool, children: view(), on.act) {
+  <Tool
+    label={label}
+    disabled={not can_act and keys.prompt is none}
+    on.pointerdown={event.stop_propagation()}
+    on.keydown={if event.key == " " { event.stop_propagation() }}
+    on.click={if not keys.drop_digit() { on.act() }}
+  >
+    children()
+  </Tool>
 }
 
 pub view Tool(label: Str, children: view(), ...button) {
