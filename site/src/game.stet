@@ -8,7 +8,7 @@ import ./rules/hint { Hint, hint_for }
 import ./rules/job { Job }
 import ./rules/progress { Progress }
 import ./rules/sheet { Sheet }
-import ./words { letter }
+import ./words { refusal }
 
 const time_for_a_notice = 5s
 
@@ -70,15 +70,18 @@ pub helper game(chosen: Job) {
   // Writes or pencils this turn's number on the picked box. If it can't be written, this picks the
   // box that has it.
   pub fn press_number(turn: Int) {
-    if @picked is some(box) and @sheet.is_open(box, turn) {
-      mark(box, turn)
+    if @picked is some(box) {
+      if @sheet.is_open(box, turn) { mark(box, turn) } else { refuse(box, turn) }
     } else if @sheet.numbering[turn] is some(holder) {
       @picked = holder
-    } else if @picked is some(box) {
-      say("Box {letter(box)} still has its label. Pick one that has lost it.")
     } else {
       say("Pick a box first, and then its number.")
     }
+  }
+
+  fn refuse(box: BoxId, turn: Int) {
+    say(refusal(@sheet, box, turn))
+    @picked = @sheet.numbering[turn] else box
   }
 
   // A press puts a mark on or takes it off, going by what the player saw. If another tab has done

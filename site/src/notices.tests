@@ -1,6 +1,6 @@
 import test_tabs { BrowserTab, css, wait }
 
-import ./playing { open_still_tab, press_number }
+import ./playing { notice, open_still_tab, picked, press_all, press_number, tally }
 
 with test_tabs
 
@@ -49,6 +49,19 @@ test "at any size and scroll, just the latest notice shows, in sight and clear o
     tab.scroll_by(css("main"), 0.0, 90.0)
     wait(100ms)
   }
+}
+
+test "a number that the picked box can't take moves the pick to its box, and a notice says why" {
+  (keys, holder, reason) = each(
+    ("a 2", "H", "2 is H's label, and a label can't be changed."),
+    (". a 4", "J", "4 is J's label, and a label can't be changed."),
+    ("h 2", "H", "2 is H's label, and a label can't be changed."),
+    ("h 1", "B", "Box H still has its label. Number 1 is on B."),
+    ("escape 2", "H", ""),
+  )
+  tab = open_still_tab("/")
+  press_all(tab, "b 1 {keys}")
+  expect (picked(tab), notice(tab), tally(tab)) == (holder, reason, "BH.J.....")
 }
 
 test "a notice goes five seconds after the last press that raised it" {

@@ -58,6 +58,12 @@ pub fn stacks_in(tab: BrowserTab, drawing: Str) -> Text {
   stacks.join("|")
 }
 
+pub fn picked(tab: BrowserTab) -> Text {
+  tab.texts(css("#plan [aria-pressed=true] .letter")).join("")
+}
+
+pub fn notice(tab: BrowserTab) -> Text { tab.texts(css("#notice p")).join("") }
+
 pub fn radio(tab: BrowserTab) -> Text { tab.texts(css("#report")).join("") }
 
 pub fn solve(tab: BrowserTab) {

@@ -2,7 +2,7 @@ import json
 import random
 import test_tabs { BrowserTab, css, role, wait }
 
-import ./playing { box_in, open_still_tab, press_all, press_number, tally }
+import ./playing { box_in, notice, open_still_tab, picked, press_all, press_number, tally }
 
 with test_tabs
 
@@ -21,10 +21,6 @@ fn saved_text(tab: BrowserTab) -> Text { tab.stored(:local, "crane-drivers-tally
 fn jams(tab: BrowserTab) -> Int {
   json.parse(saved_text(tab)).at("records").at("coaster-3").at("jams").int()
 }
-
-fn picked(tab: BrowserTab) -> Text { tab.texts(css("#plan [aria-pressed=true] .letter")).join("") }
-
-fn notice(tab: BrowserTab) -> Text { tab.texts(css("#notice p")).join("") }
 
 fn waiting(digit: Int) -> Text { "{digit} is waiting for a second digit. Enter writes it." }
 

@@ -24,6 +24,22 @@ pub fn describe_box(sheet: Sheet, box: BoxId) -> Text {
   if notes.is_empty() { name } else { "{name}, maybe {notes.map(turn => "{turn + 1}").join(", ")}" }
 }
 
+// Why a box can't take this turn's number.
+pub fn refusal(sheet: Sheet, box: BoxId, turn: Int) -> Text {
+  if sheet.labels[turn] is some(holder) {
+    return "{turn + 1} is {letter(holder)}'s label, and a label can't be changed."
+  }
+
+  // The pick moves to the box that has the number, if one does.
+  next_step = if sheet.numbering[turn] is some(holder) {
+    "Number {turn + 1} is on {letter(holder)}."
+  } else {
+    "Pick one that has lost it."
+  }
+
+  "Box {letter(box)} still has its label. {next_step}"
+}
+
 pub fn explain(hint: Hint) -> Text {
   match hint {
     :rub_out(box, turn) => "{letter(box)} isn't number {turn + 1}, so that's rubbed out."
