@@ -19,7 +19,7 @@ pub helper game(chosen: Job) {
   pub live ship = chosen.ship
   pub live clues = @puzzle.clues
   pub live record = logbook.record_of(chosen)
-  pub live sheet = Sheet.restore(@clues.labels, @record.numbering, @record.notes)
+  pub live sheet = Sheet.restore(@clues.labels, @record.numbering, [], @record.notes)
 
   live progress = Progress.of(@puzzle, @sheet.numbering)
   pub live replay = @progress.replay

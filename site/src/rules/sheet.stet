@@ -1,15 +1,18 @@
-// What the player has written: numbers in ink, which the crane follows, and notes in pencil.
+// What the player has written: answers in ink, trial numbers in chalk, and notes in pencil.
 import ./bay { BoxId }
 import ./clues { Numbering }
 
-// `numbering` has the labels as well as the player's answers. `notes` has a list of turns for each
-// box. Both go by a box's identity and not its place, so they follow it wherever it's moved.
+// `numbering` has the labels as well as the ink, and `chalk` has just the chalk. `notes` has a list
+// of turns for each box. All go by a box's identity and not its place, so they follow it wherever
+// it's moved.
 pub type Sheet {
   pub readonly labels: Numbering,
   pub readonly numbering: Numbering,
+  pub readonly chalk: Numbering,
   pub readonly notes: List<List<Int>>,
 }
   claim @numbering.size == @labels.size and @notes.size == @labels.size
+  claim @chalk.size == @labels.size
   // A label is never changed or rubbed out.
   claim every method { @labels == old @labels }
   claim every turn, label in @labels { label is none or @numbering[turn] == label }
@@ -18,6 +21,13 @@ pub type Sheet {
     every other, other_box in @numbering {
       box is none or @labels[turn] is not none or other == turn or other_box != box
     }
+  }
+  // Chalk is only on boxes and numbers that have no label or ink, and is on no box twice.
+  claim every turn, chalked in @chalk {
+    if chalked is some(box) { may_mark(@numbering, box, turn) }
+  }
+  claim every turn, box in @chalk {
+    every other, other_box in @chalk { box is none or other == turn or other_box != box }
   }
   // The player's marks are only on boxes and turns that have lost their labels.
   claim every turn, answer in @numbering {
@@ -49,12 +59,23 @@ spec fn without_box(numbering: Numbering, box: BoxId) -> [BoxId?] {
 pub fn Sheet.new(labels: Numbering) -> Sheet {
   claim result.labels == labels and result.numbering == labels
   claim every turns in result.notes { turns.is_empty() }
+  claim every box in result.chalk { box is none }
 
-  Sheet { labels, numbering: labels, notes: List.filled(labels.size, List<Int>()) }
+  Sheet {
+    labels,
+    numbering: labels,
+    chalk: List.filled(labels.size, none),
+    notes: List.filled(labels.size, List<Int>()),
+  }
 }
 
 // Builds a sheet from saved marks, and leaves out any that the player couldn't have made.
-pub fn Sheet.restore(labels: Numbering, numbering: Numbering, notes: [List<Int>]) -> Sheet {
+pub fn Sheet.restore(
+  labels: Numbering,
+  numbering: Numbering,
+  chalk: Numbering,
+  notes: [List<Int>],
+) -> Sheet {
   claim result.labels == labels
 
   // Each box gets back the notes that were saved for it, and no other box's.
@@ -63,9 +84,12 @@ pub fn Sheet.restore(labels: Numbering, numbering: Numbering, notes: [List<Int>]
   // Each saved number goes back on its box, and a box that was saved with several keeps the last.
   claim result.has_saved_numbers(numbering, numbering.size)
 
+  // So does each chalked one, unless it clashes with a label or ink.
+  claim result.has_saved_chalk(chalk, chalk.size)
+
   var sheet = Sheet(labels)
   for box, turns in notes {
-    invariant sheet.labels == labels and sheet.numbering == labels
+    invariant sheet.labels == labels and sheet.numbering == labels and not sheet.has_chalk()
     invariant sheet.has_saved_notes(notes[..box])
 
     spec earlier = sheet.notes
@@ -84,9 +108,15 @@ pub fn Sheet.restore(labels: Numbering, numbering: Numbering, notes: [List<Int>]
   }
 
   for turn, answer in numbering {
-    invariant sheet.has_saved_numbers(numbering, turn)
+    invariant sheet.has_saved_numbers(numbering, turn) and not sheet.has_chalk()
 
     if answer is some(box) { sheet.write(box, turn) }
+  }
+
+  for turn, chalked in chalk {
+    invariant sheet.has_saved_chalk(chalk, turn)
+
+    if chalked is some(box) { sheet.write_in_chalk(box, turn) }
   }
 
   sheet
@@ -116,19 +146,57 @@ spec fn Sheet.has_saved_numbers(self, saved: Numbering, count: Int) -> Bool {
   }
 }
 
+spec fn Sheet.has_saved_chalk(self, saved: Numbering, count: Int) -> Bool {
+  every turn, chalked in @chalk {
+    if turn < count and saved.get(turn) is some(some(box)) and may_mark(@numbering, box, turn) {
+      is_moved_later = any later in turn + 1..count {
+        saved.get(later) == some(some(box)) and may_mark(@numbering, box, later)
+      }
+
+      if is_moved_later { chalked is none } else { chalked == box }
+    } else {
+      chalked is none
+    }
+  }
+}
+
 pub fn Sheet.turn_of(self, box: BoxId) -> Int? {
   claim if result is some(turn) { @numbering[turn] == box } else { not @numbering.has(some(box)) }
 
   @numbering.find(some(box))
 }
 
+pub fn Sheet.chalked_turn_of(self, box: BoxId) -> Int? {
+  claim if result is some(turn) { @chalk[turn] == box } else { not @chalk.has(some(box)) }
+
+  @chalk.find(some(box))
+}
+
+// The box that has this turn's number, whether on a label, in ink or in chalk.
+pub fn Sheet.holder_of(self, turn: Int) -> BoxId? {
+  require 0 <= turn < @labels.size
+
+  if @chalk[turn] is none { @numbering[turn] } else { @chalk[turn] }
+}
+
+// Whether the box has a number of any kind, which covers its notes.
+pub fn Sheet.has_number(self, box: BoxId) -> Bool {
+  @numbering.has(some(box)) or @chalk.has(some(box))
+}
+
+pub fn Sheet.has_chalk(self) -> Bool {
+  claim result == any box in @chalk { box is not none }
+
+  @chalk.any(box => box is not none)
+}
+
 pub fn Sheet.is_labelled(self, box: BoxId) -> Bool { @labels.has(some(box)) }
 
 pub fn Sheet.is_blank(self) -> Bool {
-  // A sheet with any mark on it, in ink or in pencil, differs from a new one.
+  // A sheet with any mark on it, in ink, chalk or pencil, differs from a new one.
   claim result == (self == Sheet(@labels))
 
-  @numbering == @labels and @notes.all(turns => turns.is_empty())
+  @numbering == @labels and not @has_chalk() and @notes.all(turns => turns.is_empty())
 }
 
 // Whether this box and this turn are both left for the player to work out.
@@ -138,7 +206,14 @@ pub fn Sheet.is_open(self, box: BoxId, turn: Int) -> Bool {
   0 <= box < @labels.size and not @is_labelled(box) and @labels.get(turn) is some(none)
 }
 
-// Gives the box this turn's number, in place of any that it had. Another box may lose it.
+// Whether neither this box nor this turn has a label or ink.
+pub fn Sheet.takes_chalk(self, box: BoxId, turn: Int) -> Bool {
+  claim result == may_mark(@numbering, box, turn)
+
+  @is_open(box, turn) and @numbering[turn] is none and @turn_of(box) is none
+}
+
+// Inks this turn's number on the box, in place of any that it had. Another box may lose it.
 pub fn Sheet.write(edit self, box: BoxId, turn: Int) {
   claim @notes == old @notes
   claim if (old self).is_open(box, turn) {
@@ -149,17 +224,61 @@ pub fn Sheet.write(edit self, box: BoxId, turn: Int) {
     self == old self
   }
 
+  // Ink replaces any chalk on its box or its number, and other chalk stays.
+  claim if (old self).is_open(box, turn) {
+    every other, was in old @chalk {
+      @chalk[other] == if other == turn or was == box { none } else { was }
+    }
+  }
+
   if not @is_open(box, turn) { return }
   @unnumber(box)
+  @chalk[turn] = none
   @numbering[turn] = box
 }
 
-// Pencils this turn's number on the box, or rubs it out if it's there. Ink would hide the notes, so
-// the box loses its number.
+// Chalks this turn's number on the box, in place of any chalk that either had.
+pub fn Sheet.write_in_chalk(edit self, box: BoxId, turn: Int) {
+  claim @numbering == old @numbering and @notes == old @notes
+  claim if (old self).takes_chalk(box, turn) {
+    every other, was in old @chalk {
+      @chalk[other] == if other == turn { some(box) } else if was == box { none } else { was }
+    }
+  } else {
+    self == old self
+  }
+
+  if not @takes_chalk(box, turn) { return }
+  @unnumber(box)
+  @chalk[turn] = box
+}
+
+pub fn Sheet.wipe_chalk(edit self) {
+  claim @numbering == old @numbering and @notes == old @notes and not @has_chalk()
+
+  @chalk.fill(none)
+}
+
+pub fn Sheet.ink_in(edit self) {
+  claim @notes == old @notes and not @has_chalk()
+
+  // Each chalked number is now in ink on the same box, and no other number has changed.
+  claim every turn, chalked in old @chalk {
+    @numbering[turn] == if chalked is none { (old @numbering)[turn] } else { chalked }
+  }
+
+  @numbering = List.filled_by(@labels.size, turn => @holder_of(turn))
+  @chalk.fill(none)
+}
+
+// Pencils this turn's number on the box, or rubs it out if it's there. Ink or chalk would hide the
+// notes, so the box loses its number.
 pub fn Sheet.toggle_note(edit self, box: BoxId, turn: Int) {
   claim every other, turns in old @notes { other == box or @notes[other] == turns }
   claim if (old self).is_open(box, turn) {
-    was_showing = (old @notes)[box].has(turn) and not (old @numbering).has(some(box))
+    was_showing = (old @notes)[box].has(turn)
+      and not (old @numbering).has(some(box))
+      and not (old @chalk).has(some(box))
     @numbering == without_box(old @numbering, box) and every noted: Int {
       @notes[box].has(noted)
         == if noted == turn { not was_showing } else { (old @notes)[box].has(noted) }
@@ -168,8 +287,10 @@ pub fn Sheet.toggle_note(edit self, box: BoxId, turn: Int) {
     self == old self
   }
 
+  claim if (old self).is_open(box, turn) { @chalk == without_box(old @chalk, box) }
+
   if not @is_open(box, turn) { return }
-  was_hidden = @turn_of(box) is not none
+  was_hidden = @has_number(box)
   @unnumber(box)
   if @notes[box].find(turn) is some(at) {
     if not was_hidden { _ = @notes[box].remove(at) }
@@ -179,9 +300,10 @@ pub fn Sheet.toggle_note(edit self, box: BoxId, turn: Int) {
   }
 }
 
-// Rubs out the box's number, which uncovers its notes. If it has no number, this rubs those out.
+// Rubs out the box's ink or chalk, which uncovers its notes. If it has no number, this rubs those
+// out.
 pub fn Sheet.erase(edit self, box: BoxId) {
-  spec had_number = old @numbering.has(some(box))
+  spec had_number = old @numbering.has(some(box)) or old @chalk.has(some(box))
   claim every other, turns in old @notes {
     if other == box and not had_number { @notes[other].is_empty() } else { @notes[other] == turns }
   }
@@ -189,28 +311,25 @@ pub fn Sheet.erase(edit self, box: BoxId) {
   claim if @labels.has(some(box)) {
     self == old self
   } else {
-    @numbering == without_box(old @numbering, box)
+    @numbering == without_box(old @numbering, box) and @chalk == without_box(old @chalk, box)
   }
 
-  if @turn_of(box) is not none {
-    @unnumber(box)
-  } else if 0 <= box < @notes.size {
-    @notes[box].clear()
-  }
+  if @has_number(box) { @unnumber(box) } else if 0 <= box < @notes.size { @notes[box].clear() }
 }
 
 fn Sheet.unnumber(edit self, box: BoxId) {
   if @is_labelled(box) { return }
   @numbering = @numbering.map(answer => if answer == box { none } else { answer })
+  @chalk = @chalk.map(chalked => if chalked == box { none } else { chalked })
 }
 
 // A sheet comes back from the browser's storage just as it was saved.
 pub proof fn restores_exactly(sheet: Sheet) {
-  claim if Sheet.restore(sheet.labels, sheet.numbering, sheet.notes) returns restored {
+  claim if Sheet.restore(sheet.labels, sheet.numbering, sheet.chalk, sheet.notes) returns restored {
     restored == sheet
   }
 
-  if Sheet.restore(sheet.labels, sheet.numbering, sheet.notes) returns restored {
+  if Sheet.restore(sheet.labels, sheet.numbering, sheet.chalk, sheet.notes) returns restored {
     prove every box, turns in sheet.notes { restored.notes[box] == turns } by {
       same_members_sorted(restored.notes[box], turns, (a, b) => a < b)
     }

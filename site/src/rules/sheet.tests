@@ -39,12 +39,53 @@ test "pencilling on a numbered box takes off the ink, and always leaves that not
 
 test "saved marks that make no sense are left out" {
   sheet =
-    Sheet.restore([none, 3, none, none], [9, 0, 1, 3, 2], [[2, 2, 1, -1, 7], [], [], [0], [0]])
+    Sheet.restore([none, 3, none, none], [9, 0, 1, 3, 2], [], [[2, 2, 1, -1, 7], [], [], [0], [0]])
   expect sheet.numbering == [none, some(3), some(1), none]
   expect sheet.notes == [[2], [], [], []]
 }
 
-type Stroke = write | note | erase
+test "chalk moves as ink does, and is refused on a label or ink" {
+  var sheet = sheet_with_a_label()
+  sheet.write(2, 3)
+  for (box, turn) in [(0, 0), (1, 0), (1, 2), (3, 0), (0, 1), (2, 0), (0, 3)] {
+    sheet.write_in_chalk(box, turn)
+  }
+
+  expect sheet.chalk == [none, none, some(1), none]
+  expect sheet.numbering == [none, some(3), none, some(2)]
+}
+
+test "ink replaces the chalk on its box and on its number, and other chalk stays" {
+  var sheet = sheet_with_a_label()
+  for (box, turn) in [(0, 0), (1, 2), (2, 3)] { sheet.write_in_chalk(box, turn) }
+  sheet.write(0, 2)
+  expect sheet.chalk == [none, none, none, some(2)]
+  sheet.ink_in()
+  expect sheet.numbering == [none, some(3), some(0), some(2)] and not sheet.has_chalk()
+}
+
+test "chalk covers a box's notes, and they're all there however it comes off" {
+  var sheet = sheet_with_a_label()
+  for turn in [0, 2] { sheet.toggle_note(1, turn) }
+  noted = sheet
+  sheet.write_in_chalk(1, 3)
+  match each("pencil", "rub out", "wipe") {
+    "pencil" => sheet.toggle_note(1, 2)
+    "rub out" => sheet.erase(1)
+    else => sheet.wipe_chalk()
+  }
+
+  expect sheet == noted
+}
+
+test "saved chalk that clashes with a label or ink is dropped" {
+  labels: Numbering = [none, 3, none, none, none, none]
+  sheet = Sheet.restore(labels, [0], [1, 2, 3, 0, 4, 9, 5], [])
+  expect sheet.numbering == [some(0), some(3), none, none, none, none]
+  expect sheet.chalk == [none, none, none, none, some(4), none]
+}
+
+type Stroke = write | note | erase | chalk | wipe | ink_in
 type Index = Int where -1 <= it <= 4
 
 test "any sheet comes back as it was saved" (strokes: List<(Stroke, Index, Index)>) {
@@ -54,8 +95,11 @@ test "any sheet comes back as it was saved" (strokes: List<(Stroke, Index, Index
       :write => sheet.write(box, turn)
       :note => sheet.toggle_note(box, turn)
       :erase => sheet.erase(box)
+      :chalk => sheet.write_in_chalk(box, turn)
+      :wipe => sheet.wipe_chalk()
+      :ink_in => sheet.ink_in()
     }
   }
 
-  expect Sheet.restore(sheet.labels, sheet.numbering, sheet.notes) == sheet
+  expect Sheet.restore(sheet.labels, sheet.numbering, sheet.chalk, sheet.notes) == sheet
 }
