@@ -7,6 +7,7 @@
   --font-stencil: "Bahnschrift", "DIN Alternate", "Roboto Condensed", "Liberation Sans Narrow", "Arial Narrow", sans-serif;
   --font-hand: Georgia, "Liberation Serif", serif;
   --navy: #16324a;
+  --slate: #24493e;
   --yellow: #f6b82b;
   --desk: light-dark(#ebe4d4, #0d1822);
   --paper: light-dark(#fffcf3, #1a2835);

@@ -59,6 +59,7 @@ test "whatever is wrong with one job's part, the others keep their marks, counts
     `[2, 99]`,
     `{"numbering": [2.5]}`,
     `{"notes": [7], "is_solved": true}`,
+    `{"numbering": [2], "chalk": "a"}`,
     `{"jams": 1, "jams": 2}`,
     `{"hints": 99999999999999999999999}`,
     `{"jams": {"barge-1": {}, "barge-2": {}}}`,

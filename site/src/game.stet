@@ -12,6 +12,9 @@ import ./words { refusal }
 
 const time_for_a_notice = 5s
 
+// What the player is writing with.
+pub type Medium = ink | pencil | chalk
+
 pub helper game(chosen: Job) {
   live puzzle = deal(chosen.ship, chosen.number)
 
@@ -19,14 +22,14 @@ pub helper game(chosen: Job) {
   pub live ship = chosen.ship
   pub live clues = @puzzle.clues
   pub live record = logbook.record_of(chosen)
-  pub live sheet = Sheet.restore(@clues.labels, @record.numbering, [], @record.notes)
+  pub live sheet = Sheet.restore(@clues.labels, @record.numbering, @record.chalk, @record.notes)
 
   live progress = Progress.of(@puzzle, @sheet.numbering)
   pub live replay = @progress.replay
   pub live standing = @progress.standing
 
   pub var picked: BoxId? = none
-  pub var is_pencil = false
+  pub var in_hand = Medium.ink
   pub var notice: Text? = none
 
   // The history leads up to `own_sheet`. If another tab has changed the sheet since, Undo would
@@ -45,8 +48,8 @@ pub helper game(chosen: Job) {
     turn = @replay.turns()
     if @picked is some(box)
         and not @replay.order.has(box)
-        and @sheet.is_open(box, turn)
-        and @sheet.turn_of(box) != turn {
+        and can_take(box, turn)
+        and number_of(box) != turn {
       box
     } else {
       none
@@ -55,7 +58,12 @@ pub helper game(chosen: Job) {
 
   pub fn pick(box: BoxId?) { @picked = box }
 
-  pub fn use_pencil(is_on: Bool) { @is_pencil = is_on }
+  pub fn take_up(medium: Medium) { @in_hand = medium }
+
+  // Takes this up, or ink if it's already in hand.
+  pub fn switch(medium: Medium) {
+    @in_hand = if @in_hand == medium { :ink } else { medium }
+  }
 
   pub action say(text: Text) {
     restart if running
@@ -67,21 +75,25 @@ pub helper game(chosen: Job) {
 
   pub fn hush() { @notice = none }
 
-  // Writes or pencils this turn's number on the picked box. If it can't be written, this picks the
-  // box that has it.
+  // Marks the picked box with this turn's number. If that can't be done, this picks the box that
+  // has the number.
   pub fn press_number(turn: Int) {
     if @picked is some(box) {
-      if @sheet.is_open(box, turn) { mark(box, turn) } else { refuse(box, turn) }
-    } else if @sheet.numbering[turn] is some(holder) {
+      mark(box, turn)
+    } else if @sheet.holder_of(turn) is some(holder) {
       @picked = holder
     } else {
       say("Pick a box first, and then its number.")
     }
   }
 
+  fn can_take(box: BoxId, turn: Int) -> Bool {
+    if @in_hand == :chalk { @sheet.takes_chalk(box, turn) } else { @sheet.is_open(box, turn) }
+  }
+
   fn refuse(box: BoxId, turn: Int) {
     say(refusal(@sheet, box, turn))
-    @picked = @sheet.numbering[turn] else box
+    @picked = @sheet.holder_of(turn) else box
   }
 
   // A press puts a mark on or takes it off, going by what the player saw. If another tab has done
@@ -89,38 +101,53 @@ pub helper game(chosen: Job) {
   fn mark(box: BoxId, turn: Int) {
     was_showing = is_showing(box, turn)
     var next = newest_sheet()
+    if not can_take(box, turn) { return refuse(box, turn) }
     if is_showing(box, turn) != was_showing { return }
-    if @is_pencil {
+    if @in_hand == :pencil {
       next.toggle_note(box, turn)
     } else if was_showing {
       next.erase(box)
     } else {
-      next.write(box, turn)
+      number(edit next, box, turn)
     }
 
     change_to(next)
   }
 
   fn is_showing(box: BoxId, turn: Int) -> Bool {
-    number = @sheet.turn_of(box)
-    if @is_pencil { number is none and @sheet.notes[box].has(turn) } else { number == turn }
+    if @in_hand == :pencil {
+      not @sheet.has_number(box) and @sheet.notes[box].has(turn)
+    } else {
+      number_of(box) == turn
+    }
+  }
+
+  // A number goes on in chalk if that's in hand, and otherwise in ink.
+  fn number(edit next: Sheet, box: BoxId, turn: Int) {
+    if @in_hand == :chalk { next.write_in_chalk(box, turn) } else { next.write(box, turn) }
+  }
+
+  fn number_of(box: BoxId) -> Int? {
+    if @in_hand == :chalk { @sheet.chalked_turn_of(box) } else { @sheet.turn_of(box) }
   }
 
   pub fn unload_picked() {
-    box = @next_to_unload else return
+    box = @picked else return
     turn = @replay.turns()
+    if @replay.order.has(box) or number_of(box) == turn { return }
     var next = newest_sheet()
-    next.write(box, turn)
+    if @in_hand == :chalk and not can_take(box, turn) { return refuse(box, turn) }
+    number(edit next, box, turn)
     change_to(next)
   }
 
   pub fn erase() {
     box = @picked else return
-    seen_number = @sheet.turn_of(box)
+    seen_numbers = (@sheet.turn_of(box), @sheet.chalked_turn_of(box))
     var next = newest_sheet()
 
     // If another tab has changed the number, this would rub out marks that the player hasn't seen.
-    if next.turn_of(box) != seen_number { return }
+    if (next.turn_of(box), next.chalked_turn_of(box)) != seen_numbers { return }
     next.erase(box)
     change_to(next)
   }

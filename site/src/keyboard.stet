@@ -6,10 +6,11 @@ import ./crane { crane }
 import ./game { game }
 import ./words { letter }
 
-pub type Shortcut = pencil | erase | unpick | undo | redo | back | forward | hint
+pub type Shortcut = pencil | chalk | erase | unpick | undo | redo | back | forward | hint
 
 pub const commands: List<Command<Shortcut>> = [
   Command { id: :pencil, label: "Switch between ink and pencil", keys: "." },
+  Command { id: :chalk, label: "Switch between ink and chalk", keys: "," },
   Command { id: :erase, label: "Rub out", keys: "backspace" },
   Command { id: :unpick, label: "Let go of the box", keys: "escape" },
   Command { id: :undo, label: "Undo", keys: "mod+z" },
@@ -117,7 +118,8 @@ pub helper keyboard(play: game, gantry: crane) {
 
   fn run(shortcut: Shortcut) {
     match shortcut {
-      :pencil => play.use_pencil(not play.is_pencil)
+      :pencil => play.switch(:pencil)
+      :chalk => play.switch(:chalk)
       :erase => play.erase()
       :unpick => play.pick(none)
       :undo => play.undo()

@@ -14,6 +14,14 @@ pub fn open_still_tab(address: Str, browser: Str = "tab") -> BrowserTab {
   tab
 }
 
+// Coaster 3, with C inked as 1, and M as 3 and picked. Its tally is CLMD...HB..E, the bay before
+// turn 5 is JEAG|KFB||H, and its answer is CLMDFJAHBGKE.
+pub fn open_begun_coaster() -> BrowserTab {
+  tab = open_still_tab("/?ship=coaster&job=3")
+  press_all(tab, "c 1 enter m 3")
+  tab
+}
+
 pub fn start_afresh(tab: BrowserTab) {
   tab.store(:local, "crane-drivers-tally", none)
   tab.reload()
@@ -36,7 +44,7 @@ pub fn write(tab: BrowserTab, letter: Str, number: Int) {
   press_number(tab, number)
 }
 
-// The letter under each turn of the tally, with a dot where there's none.
+// The letter under each turn of the tally, which is small for chalk, with a dot where there's none.
 pub fn tally(tab: BrowserTab) -> Text {
   tab.texts(css("#tally .holder")).map(text => if text == "" { "." } else { text }).join("")
 }
@@ -47,9 +55,9 @@ pub fn marks_on(tab: BrowserTab, drawing: Str, letter: Str) -> Text {
 }
 
 // The letters of each stack from the bottom up, with a bar between stacks.
-pub fn stacks_in(tab: BrowserTab, drawing: Str) -> Text {
+pub fn stacks_in(tab: BrowserTab, drawing: Str, count: Int = 3) -> Text {
   var stacks = List<Text>()
-  for stack in 0..3 {
+  for stack in 0..count {
     stacks.push(
       tab.texts(css("{drawing} .box[transform^='translate({stack * 108} '] .letter")).join("")
     )

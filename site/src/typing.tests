@@ -2,19 +2,14 @@ import json
 import random
 import test_tabs { BrowserTab, css, role, wait }
 
-import ./playing { box_in, notice, open_still_tab, picked, press_all, press_number, tally }
+import ./playing {
+  box_in, notice, open_begun_coaster, open_still_tab, picked, press_all, press_number, tally,
+}
 
 with test_tabs
 
 const coaster = "/?ship=coaster&job=3"
 const leviathan = "/?ship=leviathan&job=1"
-
-// C is number 1, and M is number 3 and is picked.
-fn open_begun_coaster() -> BrowserTab {
-  tab = open_still_tab(coaster)
-  press_all(tab, "c 1 enter m 3")
-  tab
-}
 
 fn saved_text(tab: BrowserTab) -> Text { tab.stored(:local, "crane-drivers-tally") else "" }
 

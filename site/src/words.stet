@@ -20,24 +20,27 @@ pub fn describe_box(sheet: Sheet, box: BoxId) -> Text {
     return "{name}, {if sheet.is_labelled(box) { "labelled" } else { "numbered" }} {turn + 1}"
   }
 
+  if sheet.chalked_turn_of(box) is some(turn) { return "{name}, chalked {turn + 1}" }
   notes = sheet.notes[box]
   if notes.is_empty() { name } else { "{name}, maybe {notes.map(turn => "{turn + 1}").join(", ")}" }
 }
 
-// Why a box can't take this turn's number.
+// Why a box can't take this turn's number. If no label is in the way, it's chalk that was refused.
 pub fn refusal(sheet: Sheet, box: BoxId, turn: Int) -> Text {
   if sheet.labels[turn] is some(holder) {
     return "{turn + 1} is {letter(holder)}'s label, and a label can't be changed."
   }
 
   // The pick moves to the box that has the number, if one does.
-  next_step = if sheet.numbering[turn] is some(holder) {
-    "Number {turn + 1} is on {letter(holder)}."
+  new_pick = sheet.holder_of(turn).map(holder => " Number {turn + 1} is on {letter(holder)}.")
+  if sheet.is_labelled(box) {
+    "Box {letter(box)} still has its label.{new_pick else " Pick one that has lost it."}"
+  } else if sheet.numbering[turn] is some(holder) {
+    "{letter(holder)} has {turn + 1} in ink, so that number can't be chalked."
   } else {
-    "Pick one that has lost it."
+    inked = sheet.turn_of(box) else panic("only a label or ink refuses a number")
+    "{letter(box)} has {inked + 1} in ink, so that box can't be chalked.{new_pick else ""}"
   }
-
-  "Box {letter(box)} still has its label. {next_step}"
 }
 
 pub fn explain(hint: Hint) -> Text {

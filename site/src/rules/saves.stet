@@ -13,6 +13,7 @@ pub data Record {
   jams: Int = 0,
   hints: Int = 0,
   is_solved: Bool = false,
+  chalk: Numbering = [],
 }
 
 Record is Json
@@ -136,11 +137,13 @@ pub fn Logbook.enter(
   // The job's own marks take the place of any damaged text.
   claim @records.get(job.name()) is some(entered)
     and entered.numbering == sheet.numbering
+    and entered.chalk == sheet.chalk_to_save()
     and entered.notes == sheet.notes
     and not @damaged.has(job.name())
 
   edit record = @records.get_or_insert(job.name(), Record {})
   record.numbering = sheet.numbering
+  record.chalk = sheet.chalk_to_save()
   record.notes = sheet.notes
   if not record.is_solved {
     if is_jam { record.jams += 1 }

@@ -2,7 +2,7 @@ fn three_jobs() -> Logbook {
   var logbook = Logbook { latest: Job { ship: :coaster, number: 3 } }
   logbook.records["barge-1"] = Record { numbering: [1, 7, none], jams: 2, is_solved: true }
   logbook.records["coaster-3"] = Record { numbering: [2], notes: [[0, 10], []], hints: 1 }
-  logbook.records["leviathan-9999"] = Record { notes: [[], [5]], jams: 1 }
+  logbook.records["leviathan-9999"] = Record { notes: [[], [5]], jams: 1, chalk: [none, 4] }
   logbook
 }
 

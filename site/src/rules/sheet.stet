@@ -190,6 +190,11 @@ pub fn Sheet.has_chalk(self) -> Bool {
   @chalk.any(box => box is not none)
 }
 
+// Most sheets end up with no chalk, and the browser's storage is small.
+pub fn Sheet.chalk_to_save(self) -> Numbering {
+  if @has_chalk() { @chalk } else { [] }
+}
+
 pub fn Sheet.is_labelled(self, box: BoxId) -> Bool { @labels.has(some(box)) }
 
 pub fn Sheet.is_blank(self) -> Bool {
@@ -325,11 +330,21 @@ fn Sheet.unnumber(edit self, box: BoxId) {
 
 // A sheet comes back from the browser's storage just as it was saved.
 pub proof fn restores_exactly(sheet: Sheet) {
-  claim if Sheet.restore(sheet.labels, sheet.numbering, sheet.chalk, sheet.notes) returns restored {
+  claim if Sheet.restore(
+    sheet.labels,
+    sheet.numbering,
+    sheet.chalk_to_save(),
+    sheet.notes,
+  ) returns restored {
     restored == sheet
   }
 
-  if Sheet.restore(sheet.labels, sheet.numbering, sheet.chalk, sheet.notes) returns restored {
+  if Sheet.restore(
+    sheet.labels,
+    sheet.numbering,
+    sheet.chalk_to_save(),
+    sheet.notes,
+  ) returns restored {
     prove every box, turns in sheet.notes { restored.notes[box] == turns } by {
       same_members_sorted(restored.notes[box], turns, (a, b) => a < b)
     }

@@ -101,5 +101,5 @@ test "any sheet comes back as it was saved" (strokes: List<(Stroke, Index, Index
     }
   }
 
-  expect Sheet.restore(sheet.labels, sheet.numbering, sheet.chalk, sheet.notes) == sheet
+  expect Sheet.restore(sheet.labels, sheet.numbering, sheet.chalk_to_save(), sheet.notes) == sheet
 }

@@ -10,11 +10,14 @@
 text { text-anchor: middle; dominant-baseline: central }
 .letter { fill: white; font: 700 28px var(--font-stencil) }
 
-/* A label is a painted plate, an answer is ink on a tag, and notes are pencil on a scrap of paper. */
+/* A label is a painted plate, an answer is ink on a tag, chalk is on a round slate, and notes are
+   pencil on a scrap of paper. */
 .label rect { fill: #13202b }
 .label text { fill: white; font: 700 36px var(--font-stencil) }
 .answer rect { fill: white }
 .answer text { fill: #1c3fae; font: italic 700 36px var(--font-hand); font-variant-numeric: lining-nums }
+.chalk ellipse { fill: var(--slate); stroke: white; stroke-width: 4; stroke-dasharray: 9 6.2 }
+.chalk text { fill: white; font: italic 700 34px var(--font-hand); font-variant-numeric: lining-nums }
 .notes rect { fill: #f7edc8 }
 .notes text { fill: #3f3d39; font-family: var(--font-stencil); font-weight: 600 }
 

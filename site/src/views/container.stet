@@ -55,6 +55,8 @@ pub view Container(play: game, box: BoxId, x: F64, y: F64, takes_focus: Bool = f
         <rect x="37" y="11" width="54" height="42" rx="4"/>
         <text x="64" y="32">"{turn + 1}"</text>
       </g>
+    } else if play.sheet.chalked_turn_of(box) is some(turn) {
+      <Slate turn={turn}/>
     } else {
       <Notes lines={note_lines(play.sheet.notes[box])}/>
     }
@@ -70,6 +72,13 @@ pub view Paintwork(box: BoxId) {
     <path class="ribs" d="M37 8v48M48 8v48M59 8v48M70 8v48M81 8v48M92 8v48"/>
     <path class="door" d="M4 1h25v62H4a3 3 0 0 1-3-3V4a3 3 0 0 1 3-3"/>
     <text class="letter" x="15.5" y="32">{letter(box)}</text>
+  </g>
+}
+
+pub view Slate(turn: Int) {
+  <g class="chalk">
+    <ellipse cx="64" cy="32" rx="31" ry="27"/>
+    <text x="64" y="32">"{turn + 1}"</text>
   </g>
 }
 

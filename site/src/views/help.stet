@@ -59,7 +59,7 @@ pub view Help(on.close) {
         "Type a letter to pick that box. Then type its number, or press Enter to give it the next one."
       </p>
       <p>
-        "In ink or in pencil, a digit that could begin a longer number waits, for as long as you like. "
+        "With any tool, a digit that could begin a longer number waits, for as long as you like. "
         "A second digit completes the number, and both are dropped if the ship has no such number. "
         "Escape, Undo or Rub out, by key or by button, drops a waiting digit, and does nothing else. "
         "Enter writes it, and so does any other click, or any other key but Shift."

@@ -21,6 +21,7 @@
 }
 .entry:hover { border-color: var(--foreground) }
 .pencil .entry:not(.labelled) { border-style: dashed }
+.chalking .entry:not(.labelled) { border-style: dotted; border-color: var(--muted-foreground) }
 .entry.next { border-color: var(--yellow); box-shadow: 0 0 0 2px var(--yellow) }
 .entry.jam { border-color: var(--bad); box-shadow: 0 0 0 2px var(--bad) }
 .noted { background: light-dark(#f7edc8, #45412c) }
@@ -41,6 +42,7 @@
   font: 700 0.95rem/21px var(--font-stencil);
   text-align: center;
 }
+.holder.chalk { border: 2px dashed var(--paint); border-radius: 11px; background: var(--slate) padding-box; font: italic 700 1rem/15px var(--font-hand) }
 .holder.picked { outline: 2px solid var(--picked); outline-offset: 1px }
 .vacant { border: 1px dashed var(--muted-foreground); background: none; opacity: 0.6 }
 

@@ -3,7 +3,13 @@ import ../game { game }
 import ../words { letter }
 
 pub view Tally(play: game) {
-  <section id="tally" class="paper" class.pencil={play.is_pencil} aria-label="The driver's tally">
+  <section
+    id="tally"
+    class="paper"
+    class.pencil={play.in_hand == :pencil}
+    class.chalking={play.in_hand == :chalk}
+    aria-label="The driver's tally"
+  >
     <div class="headings" aria-hidden="true">
       <span>"Turn"</span>
       <span>"Moved"</span>
@@ -17,8 +23,9 @@ pub view Tally(play: game) {
 
 view Entry(play: game, turn: Int) {
   moved = play.clues.log[turn]
-  holder = play.sheet.numbering[turn]
+  holder = play.sheet.holder_of(turn)
   is_label = play.clues.labels[turn] is not none
+  is_chalk = play.sheet.chalk[turn] is not none
   holder_name = if holder is some(box) { "box {letter(box)}" } else { "no box yet" }
 
   <button
@@ -28,13 +35,15 @@ view Entry(play: game, turn: Int) {
     class.next={turn == play.replay.turns()}
     class.jam={turn == play.replay.turns() and play.standing.is_jam()}
     class.noted={play.picked is some(box) and play.sheet.notes[box].has(turn)}
-    aria-label="Number {turn + 1}: {moved} moved, {holder_name}"
+    aria-label="Number {turn + 1}: {moved} moved, {holder_name}{if is_chalk { " in chalk" } else { "" }}"
     on.click={play.press_number(turn)}
   >
     <span class="turn">"{turn + 1}"</span>
     <Strokes count={moved}/>
     if holder is some(box) {
-      <span class="holder paint-{box}" class.picked={play.picked == box}>{letter(box)}</span>
+      <span class="holder paint-{box}" class.chalk={is_chalk} class.picked={play.picked == box}>
+        if is_chalk { {letter(box).lower_ascii()} } else { {letter(box)} }
+      </span>
     } else {
       <span class="holder vacant"></span>
     }

@@ -7,11 +7,14 @@ import ../keyboard { keyboard }
 pub view Tools(play: game, keys: keyboard) {
   <div id="tools">
     <div class="segmented" role="group" aria-label="Write with">
-      <button aria-pressed={not play.is_pencil} on.click={play.use_pencil(false)}>
+      <button aria-pressed={play.in_hand == :ink} on.click={play.take_up(:ink)}>
         <Icon name={icons.pen_tool}/>"Ink"
       </button>
-      <button aria-pressed={play.is_pencil} on.click={play.use_pencil(true)}>
+      <button aria-pressed={play.in_hand == :pencil} on.click={play.take_up(:pencil)}>
         <Icon name={icons.pencil}/>"Pencil"
+      </button>
+      <button aria-pressed={play.in_hand == :chalk} on.click={play.take_up(:chalk)}>
+        <Icon name={icons.line_squiggle}/>"Chalk"
       </button>
     </div>
     <div class="edits">
