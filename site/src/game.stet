@@ -7,6 +7,7 @@ import ./rules/deal { deal }
 import ./rules/hint { Hint, hint_for }
 import ./rules/job { Job }
 import ./rules/progress { Progress }
+import ./rules/run { Run }
 import ./rules/sheet { Sheet }
 import ./words { refusal }
 
@@ -24,9 +25,10 @@ pub helper game(chosen: Job) {
   pub live record = logbook.record_of(chosen)
   pub live sheet = Sheet.restore(@clues.labels, @record.numbering, @record.chalk, @record.notes)
 
-  live progress = Progress.of(@puzzle, @sheet.numbering)
-  pub live replay = @progress.replay
-  pub live standing = @progress.standing
+  pub live run = Run.of(@puzzle, @sheet)
+  pub live replay = @run.replay
+  pub live standing = @run.standing
+  pub live is_finished = @run.ink.standing == :finished
 
   pub var picked: BoxId? = none
   pub var in_hand = Medium.ink
@@ -197,7 +199,7 @@ pub helper game(chosen: Job) {
   // Going back to a jam by Undo or Redo doesn't count as another.
   fn save(is_new: Bool = false, take by_hint: Hint? = none) {
     after = Progress.of(@puzzle, @own_sheet.numbering).standing
-    is_jam = is_new and after.is_jam() and not @standing.is_jam()
+    is_jam = is_new and after.is_jam() and not @run.ink.standing.is_jam()
     logbook.save(
       chosen,
       @own_sheet,

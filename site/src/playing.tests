@@ -4,6 +4,7 @@
 //     D  E  F       Moved   0 1 1 0 0 3 0 1 0
 //     G  H  J       Label   . H . J . . . . .
 //                   Answer  B H F J C G A E D
+import json
 import test_tabs { BrowserTab, css, open_blank_tab }
 
 // Chromium is much quicker when it has no waves to draw.
@@ -68,6 +69,11 @@ pub fn stacks_in(tab: BrowserTab, drawing: Str, count: Int = 3) -> Text {
 
 pub fn picked(tab: BrowserTab) -> Text {
   tab.texts(css("#plan [aria-pressed=true] .letter")).join("")
+}
+
+pub fn saved_count(tab: BrowserTab, job: Str, name: Str) -> Int {
+  saved = tab.stored(:local, "crane-drivers-tally") else ""
+  json.parse(saved).at("records").at(job).at(name).int()
 }
 
 pub fn notice(tab: BrowserTab) -> Text { tab.texts(css("#notice p")).join("") }

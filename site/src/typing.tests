@@ -1,9 +1,9 @@
-import json
 import random
 import test_tabs { BrowserTab, css, role, wait }
 
 import ./playing {
-  box_in, notice, open_begun_coaster, open_still_tab, picked, press_all, press_number, tally,
+  box_in, notice, open_begun_coaster, open_still_tab, picked, press_all, press_number, saved_count,
+  tally,
 }
 
 with test_tabs
@@ -13,9 +13,7 @@ const leviathan = "/?ship=leviathan&job=1"
 
 fn saved_text(tab: BrowserTab) -> Text { tab.stored(:local, "crane-drivers-tally") else "" }
 
-fn jams(tab: BrowserTab) -> Int {
-  json.parse(saved_text(tab)).at("records").at("coaster-3").at("jams").int()
-}
+fn jams(tab: BrowserTab) -> Int { saved_count(tab, "coaster-3", "jams") }
 
 fn waiting(digit: Int) -> Text { "{digit} is waiting for a second digit. Enter writes it." }
 

@@ -264,16 +264,16 @@ pub fn Sheet.wipe_chalk(edit self) {
   @chalk.fill(none)
 }
 
-pub fn Sheet.ink_in(edit self) {
-  claim @notes == old @notes and not @has_chalk()
+pub fn Sheet.inked_in(self) -> Sheet {
+  claim result.labels == @labels and result.notes == @notes and not result.has_chalk()
 
   // Each chalked number is now in ink on the same box, and no other number has changed.
-  claim every turn, chalked in old @chalk {
-    @numbering[turn] == if chalked is none { (old @numbering)[turn] } else { chalked }
+  claim every turn, chalked in @chalk {
+    result.numbering[turn] == if chalked is none { @numbering[turn] } else { chalked }
   }
 
-  @numbering = List.filled_by(@labels.size, turn => @holder_of(turn))
-  @chalk.fill(none)
+  numbering = List.filled_by(@labels.size, turn => @holder_of(turn))
+  Sheet { ..self, numbering, chalk: List.filled(@labels.size, none) }
 }
 
 // Pencils this turn's number on the box, or rubs it out if it's there. Ink or chalk would hide the

@@ -60,7 +60,7 @@ test "ink replaces the chalk on its box and on its number, and other chalk stays
   for (box, turn) in [(0, 0), (1, 2), (2, 3)] { sheet.write_in_chalk(box, turn) }
   sheet.write(0, 2)
   expect sheet.chalk == [none, none, none, some(2)]
-  sheet.ink_in()
+  sheet = sheet.inked_in()
   expect sheet.numbering == [none, some(3), some(0), some(2)] and not sheet.has_chalk()
 }
 
@@ -97,7 +97,7 @@ test "any sheet comes back as it was saved" (strokes: List<(Stroke, Index, Index
       :erase => sheet.erase(box)
       :chalk => sheet.write_in_chalk(box, turn)
       :wipe => sheet.wipe_chalk()
-      :ink_in => sheet.ink_in()
+      :ink_in => sheet = sheet.inked_in()
     }
   }
 

@@ -10,7 +10,7 @@ pub view Radio(play: game) {
     id="radio"
     class="paper"
     class.jam={play.standing.is_jam()}
-    class.finished={play.standing == :finished}
+    class.finished={play.is_finished}
   >
     <span class="speaker"><Icon name={icons.radio}/></span>
     <div role="status">
@@ -28,25 +28,25 @@ pub view Radio(play: game) {
         <p class="trouble">"Your changes couldn't be saved on this device."</p>
       }
     </div>
-    if play.standing != :finished {
+    if not play.is_finished {
       <div class="row">
         <button on.click={play.take_hint()}><Icon name={icons.lightbulb}/>"Hint"</button>
-        <button
-          class="primary"
-          disabled={play.next_to_unload is none}
-          on.click={play.unload_picked()}
-        >
-          if play.next_to_unload is some(box) {
-            "Make {letter(box)} number {play.replay.turns() + 1}"
-          } else if play.standing.is_jam() {
-            "Jammed"
-          } else {
-            "Pick number {play.replay.turns() + 1}"
-          }
-        </button>
+        if play.standing != :finished { <NextNumber play={play}/> }
       </div>
     }
   </div>
+}
+
+view NextNumber(play: game) {
+  <button class="primary" disabled={play.next_to_unload is none} on.click={play.unload_picked()}>
+    if play.next_to_unload is some(box) {
+      "Make {letter(box)} number {play.replay.turns() + 1}"
+    } else if play.standing.is_jam() {
+      "Jammed"
+    } else {
+      "Pick number {play.replay.turns() + 1}"
+    }
+  </button>
 }
 
 table warning(loss: Loss) -> Str {
@@ -59,8 +59,13 @@ view Report(play: game) {
   turn = play.replay.turns()
   number = turn + 1
   logged = play.clues.log.get(turn) else 0
+  jam = if play.run.is_dry() { "The dry run jams" } else { "Jammed" }
 
   match play.standing {
+    :finished if play.run.is_dry() => {
+      <b>"The dry run brings every box ashore."</b>
+      " Ink it in to finish the job."
+    }
     :finished => {
       <b>"The tally agrees."</b>
       " Every box is ashore, in its proper order."
@@ -70,14 +75,15 @@ view Report(play: game) {
       " The tally says it had {load(logged)} on top when its turn came."
     }
     :dead_end => {
-      <b>"Jammed on turn {number}."</b>
+      <b>"{jam} on turn {number}."</b>
       " No unlabelled box has {load(logged)} on top, so an earlier number is wrong."
     }
     :mismatch(box) => {
       found = play.replay.last_bay().blockers(box) else panic("a box has only one number")
-      <b>"Jammed on turn {number}."</b>
+      <b>"{jam} on turn {number}."</b>
       " {letter(box)} has {load(found)} on top, but the tally calls for {logged}."
       if play.sheet.is_labelled(box) { " Its label is right, so an earlier number is wrong." }
     }
   }
+  if play.run.is_dry() and play.standing.is_jam() { " This jam isn't counted." }
 }

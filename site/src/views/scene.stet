@@ -15,7 +15,7 @@ pub view Scene(play: game, gantry: crane) {
   live harbor = Harbor.of(play.ship)
   live pose = @harbor.pose(play.replay, gantry.playhead)
 
-  is_over = play.standing == :finished and gantry.is_caught_up
+  is_over = play.is_finished and gantry.is_caught_up
   top = @harbor.boom_y - 64.0
 
   <section id="scene" aria-label="The crane's replay">

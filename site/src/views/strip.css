@@ -16,6 +16,9 @@ header button:enabled:hover { color: var(--primary-text) }
 .frame p { min-height: 1.5em; margin: 0; color: var(--muted-foreground); font-size: 0.78rem }
 .bay { height: 118px; overflow: visible; --footing: var(--muted-foreground) }
 
+.dry { border-style: dashed; border-color: var(--foreground); background: color-mix(in srgb, var(--paper), var(--slate) 14%) }
+.chalk-mark { position: relative; margin-left: 4px; padding: 0 6px; border-radius: 9px; background: var(--slate); color: white; font: italic 700 0.72rem/17px var(--font-hand) }
+
 .next { border-color: var(--yellow); box-shadow: 0 0 0 2px var(--yellow) }
 .next p { color: var(--foreground); font-weight: 600 }
 .jam { border-color: var(--bad); box-shadow: 0 0 0 2px var(--bad) }
@@ -29,6 +32,7 @@ header button:enabled:hover { color: var(--primary-text) }
   border: 1px dashed color-mix(in srgb, var(--muted-foreground) 50%, transparent);
   border-radius: 10px;
   color: var(--muted-foreground);
+  text-align: center;
 }
 .unknown header { justify-content: center }
 

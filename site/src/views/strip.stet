@@ -27,7 +27,8 @@ pub view Strip(play: game, gantry: crane) {
           <header>"Turn {turn + 1}"</header>
           <Strokes count={play.clues.log[turn]}/>
           <p>
-            if play.sheet.numbering[turn] is some(box) { "{letter(box)} to go" }
+            if play.sheet.holder_of(turn) is some(box) { "{letter(box)} to go" }
+            if play.sheet.chalk[turn] is not none { ", in chalk" }
           </p>
         </li>
       }
@@ -47,6 +48,7 @@ fn scroll_to_frame(turn: Int) {
 
 view Frame(play: game, turn: Int, bay: Bay, on.watch) {
   is_next = turn == play.replay.turns()
+  is_dry = play.run.needs_chalk_for(turn)
   lifts = if play.replay.order.get(turn) is some(box) { lifts_for(bay, box) } else { [] }
   width = bay_width(bay.stacks.size) + 16.0
   height = F64(play.ship.headroom()) * box_height + 12.0
@@ -54,6 +56,7 @@ view Frame(play: game, turn: Int, bay: Bay, on.watch) {
   <li
     id="frame-{turn + 1}"
     class="frame paper"
+    class.dry={is_dry}
     class.next={is_next}
     class.jam={is_next and play.standing.is_jam()}
   >
@@ -67,6 +70,9 @@ view Frame(play: game, turn: Int, bay: Bay, on.watch) {
         "Turn {turn + 1}"
         if not is_next { <Icon name={icons.circle_play}/> }
       </button>
+      if is_dry {
+        <span class="chalk-mark"><span class="sr-only">"Depends on "</span>"chalk"</span>
+      }
       <Strokes count={play.clues.log[turn]}/>
     </header>
     <svg

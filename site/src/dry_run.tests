@@ -1,0 +1,107 @@
+import test_tabs { BrowserTab, css, wait }
+
+import ./playing {
+  marks_on, open_begun_coaster, open_still_tab, press_all, radio, saved_count, stacks_in, tally,
+}
+
+with test_tabs
+
+fn jams(tab: BrowserTab, job: Str = "coaster-3") -> Int { saved_count(tab, job, "jams") }
+
+fn marked_frames(tab: BrowserTab) -> List<Text> {
+  tab.texts(css("#strip li:has(.chalk-mark) button"))
+}
+
+fn ashore(tab: BrowserTab) -> Text {
+  wait(100ms)
+  tab.texts(css("#ashore")).join("")
+}
+
+test "the crane follows chalk into a jam, which is reported with its reason and isn't counted" {
+  tab = open_begun_coaster()
+  press_all(tab, ". a 5 7 , 5")
+  expect (tally(tab), ashore(tab)) == ("CLMDa..HB..E", "5 of 12 ashore")
+  for drawing in ["#plan", "#truck", "#frame-1", "#frame-5"] {
+    expect tab.texts(css("{drawing} .chalk")) == ["5"] and marks_on(tab, drawing, "A") == "5"
+  }
+
+  expect stacks_in(tab, "#frame-5", count: 4) == "JEAG|KFB||H"
+  expect stacks_in(tab, "#frame-6", count: 4) == "JE|KFB|G|H" and marked_frames(tab) == ["Turn 6"]
+  expect radio(tab)
+    == "The dry run jams on turn 6. No unlabelled box has 3 boxes on top, so an earlier number is wrong. This jam isn't counted."
+  expect jams(tab) == 0
+}
+
+test "a dry run outlasts a reload, and bringing every box ashore in chalk solves nothing" {
+  tab = open_begun_coaster()
+  press_all(tab, ", a enter f 5 j enter a enter")
+  for _ in 0..2 {
+    expect (tally(tab), ashore(tab)) == ("CLMDfjaHB..E", "9 of 12 ashore")
+    expect stacks_in(tab, "#aboard", count: 4) == "E|KG||"
+    expect radio(tab).starts_with("Which box is number 10?")
+    expect marked_frames(tab) == ["Turn 6", "Turn 7", "Turn 8", "Turn 9", "Turn 10"]
+    tab.reload()
+  }
+
+  press_all(tab, ", g 1 0 k 1 1")
+  expect radio(tab) == "The dry run brings every box ashore. Ink it in to finish the job."
+  expect ashore(tab) == "12 of 12 ashore" and tab.is_enabled("Hint")
+  expect tab.count(css("#certificate, .bunting, .tick")) == 0
+  expect tab.texts(css(".ships small"))[1] == "12 boxes"
+}
+
+test "ink that only jams because of chalk isn't counted, and ink that jams by itself is" {
+  tab = open_begun_coaster()
+  press_all(tab, ", f 5 j 6 a 7 , a 6")
+  expect (tally(tab), jams(tab)) == ("CLMDfA.HB..E", 0)
+  expect radio(tab)
+    == "The dry run jams on turn 6. A has 1 box on top, but the tally calls for 3. This jam isn't counted."
+  press_all(tab, "ctrl+z g 5")
+  expect (tally(tab), jams(tab)) == ("CLMDGjaHB..E", 1) and marked_frames(tab).is_empty()
+  expect radio(tab) == "Jammed on turn 5. G has nothing on top, but the tally calls for 1."
+  expect tab.texts(css("#strip .unknown p"))[..3]
+    == ["J to go, in chalk", "A to go, in chalk", "H to go"]
+}
+
+test "inking the number that jammed a dry run counts a jam, and chalk doesn't hide its reason" {
+  tab = open_begun_coaster()
+  press_all(tab, ", a 5 , 5 , j 6")
+  expect (tally(tab), jams(tab)) == ("CLMDAj.HB..E", 1)
+  expect radio(tab)
+    == "Jammed on turn 6. No unlabelled box has 3 boxes on top, so an earlier number is wrong."
+}
+
+test "a hint goes by the ink alone, and replaces only the chalk that's in its way" {
+  tab = open_begun_coaster()
+  press_all(tab, ", a 5 k 1 1 !")
+  expect tab.texts(css("#advice")) == ["Hint: F is number 5, as A would jam the crane by turn 6."]
+  expect (tally(tab), saved_count(tab, "coaster-3", "hints"), jams(tab)) == ("CLMDF..HB.kE", 1, 0)
+}
+
+test "the replay's controls step through a dry run" {
+  tab = open_begun_coaster()
+  press_all(tab, ", f 5 j 6")
+  expect ashore(tab) == "6 of 12 ashore"
+  tab.click("Back a turn")
+  expect ashore(tab) == "5 of 12 ashore"
+  tab.click("Watch turn 6")
+  wait(2s)
+  expect ashore(tab) == "6 of 12 ashore"
+}
+
+test "two tabs come to show the same dry run" {
+  first = open_still_tab("/")
+  press_all(first, ", a 1")
+  expect tally(first) == "aH.J....."
+  expect radio(first)
+    .starts_with("The dry run jams on turn 2. H has 2 boxes on top, but the tally calls for 1.")
+  second = open_still_tab("/")
+  press_all(second, ", b 1")
+  for tab in [first, second] {
+    expect (ashore(tab), tally(tab)) == ("2 of 9 ashore", "bH.J.....")
+    expect stacks_in(tab, "#frame-3") == "GDAE||JFC"
+    expect radio(tab).starts_with("Which box is number 3?")
+  }
+
+  expect jams(first, job: "barge-1") == 0
+}
