@@ -1,15 +1,13 @@
-import test_tabs { BrowserTab, css, open_tab, wait }
+import test_tabs { css, open_tab, wait }
 
 import ./playing {
-  box_in, marks_on, notice, open_begun_coaster, open_still_tab, pick, picked, press_all,
+  box_in, in_hand, marks_on, notice, open_begun_coaster, open_still_tab, pick, picked, press_all,
   press_number, tally, write,
 }
 
 with test_tabs
 
 const key = "crane-drivers-tally"
-
-fn in_hand(tab: BrowserTab) -> Text { tab.texts(css(".segmented [aria-pressed=true]")).join(" ") }
 
 test "the comma takes up chalk, or ink if chalk is in hand" {
   tab = open_tab("/")

@@ -1,7 +1,8 @@
 import test_tabs { BrowserTab, css, wait }
 
 import ./playing {
-  marks_on, open_begun_coaster, open_still_tab, press_all, radio, saved_count, stacks_in, tally,
+  in_hand, marks_on, open_begun_coaster, open_still_tab, press_all, radio, saved_count, stacks_in,
+  tally,
 }
 
 with test_tabs
@@ -29,10 +30,19 @@ test "the crane follows chalk into a jam, which is reported with its reason and 
   expect stacks_in(tab, "#frame-6", count: 4) == "JE|KFB|G|H" and marked_frames(tab) == ["Turn 6"]
   expect radio(tab)
     == "The dry run jams on turn 6. No unlabelled box has 3 boxes on top, so an earlier number is wrong. This jam isn't counted."
-  expect jams(tab) == 0
+  expect jams(tab) == 0 and tab.is_disabled("Ink it in")
+  tab.press("=")
+  expect tally(tab) == "CLMDa..HB..E"
+
+  tab.click("Wipe chalk")
+  expect (tally(tab), ashore(tab)) == ("CLMD...HB..E", "4 of 12 ashore")
+  expect radio(tab).starts_with("Which box is number 5?") and marks_on(tab, "#plan", "A") == "5,7"
+  tab.press("ctrl+z")
+  expect (tally(tab), jams(tab)) == ("CLMDa..HB..E", 0)
+  expect radio(tab).starts_with("The dry run jams on turn 6.")
 }
 
-test "a dry run outlasts a reload, and bringing every box ashore in chalk solves nothing" {
+test "a dry run outlasts a reload, and bringing every box ashore in chalk waits for ink" {
   tab = open_begun_coaster()
   press_all(tab, ", a enter f 5 j enter a enter")
   for _ in 0..2 {
@@ -48,6 +58,13 @@ test "a dry run outlasts a reload, and bringing every box ashore in chalk solves
   expect ashore(tab) == "12 of 12 ashore" and tab.is_enabled("Hint")
   expect tab.count(css("#certificate, .bunting, .tick")) == 0
   expect tab.texts(css(".ships small"))[1] == "12 boxes"
+
+  tab.click("Ink it in")
+  expect tally(tab) == "CLMDFJAHBGKE" and marked_frames(tab).is_empty()
+  expect tab.texts(css("#certificate .stamp")) == ["Clean tally"]
+  expect tab.texts(css(".ships small"))[1] == "1 solved"
+  tab.click("Undo")
+  expect tally(tab) == "CLMDfjaHBgkE" and tab.count(css("#certificate")) == 0
 }
 
 test "ink that only jams because of chalk isn't counted, and ink that jams by itself is" {
@@ -104,4 +121,42 @@ test "two tabs come to show the same dry run" {
   }
 
   expect jams(first, job: "barge-1") == 0
+}
+
+test "wiping and inking in each have a key, are one step for Undo, and keep the tool in hand" {
+  set_time_limit(120s)
+  (button, key, expected) =
+    each(("Wipe chalk", "-", "CLMD...HB..E"), ("Ink it in", "=", "CLMDF..HB.KE"))
+  tab = open_begun_coaster()
+  expect tab.is_disabled(button)
+  press_all(tab, ", f 5 k 1 1")
+  for tool in ["Ink", "Pencil", "Chalk"] {
+    tab.click(tool)
+    for is_by_key in [false, true] {
+      if is_by_key { tab.press(key) } else { tab.click(button) }
+      expect (tally(tab), in_hand(tab)) == (expected, tool) and tab.is_disabled(button)
+      tab.press("ctrl+z")
+      expect tally(tab) == "CLMDf..HB.kE"
+    }
+  }
+}
+
+test "chalk can't be inked in while the ink jams, or if another tab has jammed it, unheard" {
+  tab = open_still_tab("/")
+  press_all(tab, "g 1 , d 9")
+  expect tab.is_disabled("Ink it in")
+  press_all(tab, "g backspace b 1")
+  unheard = `{"records": {"barge-1": {"chalk": [0]}}}`
+  tab.store(:local, "crane-drivers-tally", unheard, is_heard: false)
+  tab.click("Ink it in")
+  expect tally(tab) == "aH.J....." and tab.stored(:local, "crane-drivers-tally") == unheard
+}
+
+test "wiping keeps the ink that another tab has written, unheard" {
+  tab = open_still_tab("/")
+  press_all(tab, ", b 1 d 9")
+  unheard = `{"records": {"barge-1": {"numbering": [1], "chalk": [null, null, 5]}}}`
+  tab.store(:local, "crane-drivers-tally", unheard, is_heard: false)
+  tab.click("Wipe chalk")
+  expect tally(tab) == "BH.J....."
 }

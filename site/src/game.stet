@@ -29,6 +29,7 @@ pub helper game(chosen: Job) {
   pub live replay = @run.replay
   pub live standing = @run.standing
   pub live is_finished = @run.ink.standing == :finished
+  pub live can_ink_in = @sheet.has_chalk() and not @standing.is_jam()
 
   pub var picked: BoxId? = none
   pub var in_hand = Medium.ink
@@ -164,6 +165,17 @@ pub helper game(chosen: Job) {
 
     @picked = offer.box()
     change_to(next, by_hint: offer)
+  }
+
+  pub fn wipe_chalk() {
+    var next = newest_sheet()
+    next.wipe_chalk()
+    change_to(next)
+  }
+
+  pub fn ink_in() {
+    logbook.catch_up()
+    if @can_ink_in { change_to(@sheet.inked_in()) }
   }
 
   pub fn clear() {

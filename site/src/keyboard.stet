@@ -6,11 +6,24 @@ import ./crane { crane }
 import ./game { game }
 import ./words { letter }
 
-pub type Shortcut = pencil | chalk | erase | unpick | undo | redo | back | forward | hint
+pub type Shortcut =
+  | pencil
+  | chalk
+  | wipe
+  | ink_in
+  | erase
+  | unpick
+  | undo
+  | redo
+  | back
+  | forward
+  | hint
 
 pub const commands: List<Command<Shortcut>> = [
   Command { id: :pencil, label: "Switch between ink and pencil", keys: "." },
   Command { id: :chalk, label: "Switch between ink and chalk", keys: "," },
+  Command { id: :wipe, label: "Wipe chalk", keys: "-" },
+  Command { id: :ink_in, label: "Ink it in", keys: "=" },
   Command { id: :erase, label: "Rub out", keys: "backspace" },
   Command { id: :unpick, label: "Let go of the box", keys: "escape" },
   Command { id: :undo, label: "Undo", keys: "mod+z" },
@@ -120,6 +133,8 @@ pub helper keyboard(play: game, gantry: crane) {
     match shortcut {
       :pencil => play.switch(:pencil)
       :chalk => play.switch(:chalk)
+      :wipe => play.wipe_chalk()
+      :ink_in => play.ink_in()
       :erase => play.erase()
       :unpick => play.pick(none)
       :undo => play.undo()

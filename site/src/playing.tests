@@ -76,6 +76,10 @@ pub fn saved_count(tab: BrowserTab, job: Str, name: Str) -> Int {
   json.parse(saved).at("records").at(job).at(name).int()
 }
 
+pub fn in_hand(tab: BrowserTab) -> Text {
+  tab.texts(css(".segmented [aria-pressed=true]")).join(" ")
+}
+
 pub fn notice(tab: BrowserTab) -> Text { tab.texts(css("#notice p")).join("") }
 
 pub fn radio(tab: BrowserTab) -> Text { tab.texts(css("#report")).join("") }
