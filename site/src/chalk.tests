@@ -89,6 +89,7 @@ test "chalk is refused on a box or a number that has a label or ink, and a notic
     expect (picked(tab), notice(tab), tally(tab)) == (holder, reason, "CLMD...HB..E")
   }
 
+  // Nothing was saved, so no dry run was counted.
   expect tab.stored(:local, key) == saved
 }
 

@@ -1,13 +1,15 @@
 import test_tabs { BrowserTab, css, wait }
 
 import ./playing {
-  in_hand, marks_on, open_begun_coaster, open_still_tab, press_all, radio, saved_count, stacks_in,
-  tally,
+  in_hand, marks_on, open_begun_coaster, open_still_tab, press_all, radio, saved_count, solve,
+  stacks_in, tally,
 }
 
 with test_tabs
 
 fn jams(tab: BrowserTab, job: Str = "coaster-3") -> Int { saved_count(tab, job, "jams") }
+
+fn dry_runs(tab: BrowserTab, job: Str = "coaster-3") -> Int { saved_count(tab, job, "dry_runs") }
 
 fn marked_frames(tab: BrowserTab) -> List<Text> {
   tab.texts(css("#strip li:has(.chalk-mark) button"))
@@ -38,7 +40,7 @@ test "the crane follows chalk into a jam, which is reported with its reason and 
   expect (tally(tab), ashore(tab)) == ("CLMD...HB..E", "4 of 12 ashore")
   expect radio(tab).starts_with("Which box is number 5?") and marks_on(tab, "#plan", "A") == "5,7"
   tab.press("ctrl+z")
-  expect (tally(tab), jams(tab)) == ("CLMDa..HB..E", 0)
+  expect (tally(tab), jams(tab), dry_runs(tab)) == ("CLMDa..HB..E", 0, 1)
   expect radio(tab).starts_with("The dry run jams on turn 6.")
 }
 
@@ -61,7 +63,8 @@ test "a dry run outlasts a reload, and bringing every box ashore in chalk waits 
 
   tab.click("Ink it in")
   expect tally(tab) == "CLMDFJAHBGKE" and marked_frames(tab).is_empty()
-  expect tab.texts(css("#certificate .stamp")) == ["Clean tally"]
+  expect tab.texts(css("#certificate .stamp, #certificate p"))
+    == ["Clean tally", "12 boxes ashore in 21 lifts, with no jams, no hints and 1 dry run."]
   expect tab.texts(css(".ships small"))[1] == "1 solved"
   tab.click("Undo")
   expect tally(tab) == "CLMDfjaHBgkE" and tab.count(css("#certificate")) == 0
@@ -93,6 +96,8 @@ test "a hint goes by the ink alone, and replaces only the chalk that's in its wa
   press_all(tab, ", a 5 k 1 1 !")
   expect tab.texts(css("#advice")) == ["Hint: F is number 5, as A would jam the crane by turn 6."]
   expect (tally(tab), saved_count(tab, "coaster-3", "hints"), jams(tab)) == ("CLMDF..HB.kE", 1, 0)
+  press_all(tab, "- j 6")
+  expect (tally(tab), dry_runs(tab)) == ("CLMDFj.HB..E", 2)
 }
 
 test "the replay's controls step through a dry run" {
@@ -120,7 +125,7 @@ test "two tabs come to show the same dry run" {
     expect radio(tab).starts_with("Which box is number 3?")
   }
 
-  expect jams(first, job: "barge-1") == 0
+  expect jams(first, job: "barge-1") == 0 and dry_runs(first, job: "barge-1") == 1
 }
 
 test "wiping and inking in each have a key, are one step for Undo, and keep the tool in hand" {
@@ -159,4 +164,26 @@ test "wiping keeps the ink that another tab has written, unheard" {
   tab.store(:local, "crane-drivers-tally", unheard, is_heard: false)
   tab.click("Wipe chalk")
   expect tally(tab) == "BH.J....."
+}
+
+test "a dry run is counted when a mark puts the first chalk on, and only until the job is solved" {
+  tab = open_still_tab("/")
+  for (keys, count) in [
+    (", a 7", 1),
+    ("5 d 9", 1),
+    ("ctrl+z ctrl+z ctrl+z ctrl+shift+z", 1),
+    ("a 7 7", 2),
+    ("- ctrl+z = ctrl+z", 2),
+    (", 7 , d 9", 3),
+  ] {
+    press_all(tab, keys)
+    expect (keys, dry_runs(tab, job: "barge-1")) == (keys, count)
+  }
+
+  for button in ["Clear the sheet", "Undo", "Ink", "Clear the sheet"] { tab.click(button) }
+  solve(tab)
+  press_all(tab, "d backspace , 9 =")
+  tab.reload()
+  expect tab.texts(css("#certificate .stamp, #certificate p"))
+    == ["Clean tally", "9 boxes ashore in 15 lifts, with no jams, no hints and 3 dry runs."]
 }

@@ -208,7 +208,7 @@ pub helper game(chosen: Job) {
     save(is_new: true, by_hint: by_hint)
   }
 
-  // Going back to a jam by Undo or Redo doesn't count as another.
+  // Going back to a jam or a dry run by Undo or Redo doesn't count as another.
   fn save(is_new: Bool = false, take by_hint: Hint? = none) {
     after = Progress.of(@puzzle, @own_sheet.numbering).standing
     is_jam = is_new and after.is_jam() and not @run.ink.standing.is_jam()
@@ -218,6 +218,7 @@ pub helper game(chosen: Job) {
       after == :finished,
       is_jam: is_jam,
       is_hint: by_hint is not none,
+      is_dry_run: is_new and @own_sheet.has_chalk() and not @sheet.has_chalk(),
     )
     @last_hint = by_hint
   }

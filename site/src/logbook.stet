@@ -45,6 +45,13 @@ pub fn first_unsolved(ship: Ship) -> Job {
   job
 }
 
-pub fn save(job: Job, sheet: Sheet, is_solved: Bool, is_jam: Bool = false, is_hint: Bool = false) {
-  @saved.change(logbook => logbook.enter(job, sheet, is_solved, is_jam, is_hint))
+pub fn save(
+  job: Job,
+  sheet: Sheet,
+  is_solved: Bool,
+  is_jam: Bool = false,
+  is_hint: Bool = false,
+  is_dry_run: Bool = false,
+) {
+  @saved.change(logbook => logbook.enter(job, sheet, is_solved, is_jam, is_hint, is_dry_run))
 }

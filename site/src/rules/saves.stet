@@ -6,7 +6,7 @@ import ./clues { Numbering }
 import ./job { Job }
 import ./sheet { Sheet }
 
-// A job stays solved even if its sheet is cleared afterward, and `jams` and `hints` stop counting.
+// A job stays solved even if its sheet is cleared afterward, and its counts stop.
 pub data Record {
   numbering: Numbering = [],
   notes: List<List<Int>> = [],
@@ -14,6 +14,7 @@ pub data Record {
   hints: Int = 0,
   is_solved: Bool = false,
   chalk: Numbering = [],
+  dry_runs: Int = 0,
 }
 
 Record is Json
@@ -126,6 +127,7 @@ pub fn Logbook.enter(
   is_solved: Bool,
   is_jam: Bool,
   is_hint: Bool,
+  is_dry_run: Bool,
 ) {
   // Marking one job leaves every other's record, or its damaged text, as it was.
   claim every name: Text {
@@ -141,6 +143,15 @@ pub fn Logbook.enter(
     and entered.notes == sheet.notes
     and not @damaged.has(job.name())
 
+  // Each count goes up by one when it's told to, and none does once the job is solved.
+  spec before = (old @records).get(job.name()) else Record {}
+  claim @records.get(job.name()) is some(entered)
+    and entered.jams == before.jams + (if is_jam and not before.is_solved { 1 } else { 0 })
+    and entered.hints == before.hints + (if is_hint and not before.is_solved { 1 } else { 0 })
+    and entered.dry_runs
+      == before.dry_runs + (if is_dry_run and not before.is_solved { 1 } else { 0 })
+    and entered.is_solved == (before.is_solved or is_solved)
+
   edit record = @records.get_or_insert(job.name(), Record {})
   record.numbering = sheet.numbering
   record.chalk = sheet.chalk_to_save()
@@ -148,6 +159,7 @@ pub fn Logbook.enter(
   if not record.is_solved {
     if is_jam { record.jams += 1 }
     if is_hint { record.hints += 1 }
+    if is_dry_run { record.dry_runs += 1 }
     record.is_solved = is_solved
   }
 

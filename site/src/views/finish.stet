@@ -25,7 +25,8 @@ pub view Certificate(play: game) {
 fn summary(record: Record) -> Text {
   jams = if record.jams == 0 { "no jams" } else { record.jams.with_noun("jam", "jams") }
   hints = if record.hints == 0 { "no hints" } else { record.hints.with_noun("hint", "hints") }
-  "with {jams} and {hints}"
+  if record.dry_runs == 0 { return "with {jams} and {hints}" }
+  "with {jams}, {hints} and {record.dry_runs.with_noun("dry run", "dry runs")}"
 }
 
 // Flags hang across the empty hold, on a line that sags in the middle.
