@@ -1,7 +1,7 @@
 main {
   display: grid;
   grid-template:
-    "scene plan" minmax(270px, 1fr)
+    "scene plan" minmax(var(--least-scene, 270px), 1fr)
     "radio tools" auto
     "tally tally" auto
     "strip strip" max-content
@@ -27,4 +27,16 @@ main :global(#strip) { grid-area: strip }
     min-height: 0;
     padding: 8px;
   }
+}
+
+/* In a short window, the harbor gives way to the strip. */
+@media (width >= 1100px) and (height < 740px) {
+  main { --least-scene: 180px; row-gap: 6px; padding-top: 6px }
+}
+
+/* On a small phone, the barge's harbor takes what the radio, the tally and the tools leave of the
+   window. An empty box that spans their rows gives them that height between them. */
+@media (width < 520px) and (height < 780px) {
+  .ship-barge { grid-template-rows: minmax(160px, 1fr) auto auto auto auto 290px; row-gap: 6px }
+  .ship-barge::before { content: ""; grid-area: scene / scene / tools / tools; height: calc(100dvh - 102px) }
 }

@@ -45,7 +45,7 @@ view Desk(job: Job) {
     on.pointerdown={@keys.finish_number()}
   >
     <Masthead job={job} on.help={@is_helping = true}/>
-    <main>
+    <main class="ship-{job.ship.name}">
       <Scene play={@play} gantry={@gantry}/>
       <Radio play={@play}/>
       <Plan play={@play}/>

@@ -1,4 +1,6 @@
-import test_tabs { becomes_true, css, open_tab }
+import test_tabs { BrowserTab, becomes_true, css, open_blank_tab, open_tab, wait }
+
+import ./playing { open_still_tab, press_all, radio, tally }
 
 with test_tabs
 
@@ -20,4 +22,53 @@ test "the biggest ship fits a phone, a tablet and a laptop, with the latest fram
     frame = tab.bounding_box(css("#strip .next"))
     0.0 <= frame.x and frame.x + frame.width <= F64(width)
   })
+}
+
+// The page hasn't scrolled, and all of these parts are wholly in the window.
+fn expect_in_window(tab: BrowserTab, parts: Str, width: F64, height: F64) {
+  wait(100ms)
+  boxes = tab.bounding_boxes(css(parts))
+  expect tab.bounding_box(css("header:has(h1)")).y == 0.0 and not boxes.is_empty()
+  expect boxes.filter(box => {
+    not (0.0 <= box.x <= width - box.width and 0.0 <= box.y <= height - box.height)
+  }) == []
+}
+
+const tally_and_tools = "#tally, #tools, #tools button"
+
+test "at 1366 by 650, a dry run's latest frame, the tally and the tools are all in the window" {
+  tab = open_still_tab("/?ship=leviathan&job=1")
+  tab.resize(1366, 650)
+  press_all(tab, ", v 1 d 3")
+  expect tally(tab) == "vQd.P.CKM....U.AS..."
+  expect_in_window(tab, "#frame-4, {tally_and_tools}", 1366.0, 650.0)
+}
+
+test "at 1366 by 650, the strip fits on every ship, from the first turn to the certificate" {
+  set_time_limit(120s)
+  tab = open_still_tab("/?ship={each("barge", "coaster", "freighter", "leviathan")}&job=1")
+  tab.resize(1366, 650)
+  for keys in ["", ", g 3 !", "! ! ! ! ! ! ! ! ! ! ! ! ! ! ! ! ! ! ! !"] {
+    press_all(tab, keys)
+    expect_in_window(tab, "#strip, #strip .next, {tally_and_tools}", 1366.0, 650.0)
+  }
+
+  (scene, paper) = (tab.bounding_box(css("#scene")), tab.bounding_box(css("#certificate")))
+  expect scene.y <= paper.y and paper.y + paper.height <= scene.y + scene.height
+}
+
+test "at 375 by 667, the barge's tally and tools are in the window, whatever the radio says" {
+  // Buttons are bigger on a touch screen.
+  tab = open_blank_tab()
+  if each(false, true) { tab.add_touch_screen() }
+  tab.visit("/")
+  tab.resize(375, 667)
+  for keys in ["", ", b 1", "- a 3 !"] {
+    press_all(tab, keys)
+    expect_in_window(tab, tally_and_tools, 375.0, 667.0)
+  }
+
+  // That's the longest report, and it has a hint under it.
+  expect radio(tab)
+    .ends_with("Its label is right, so an earlier number is wrong. This jam isn't counted.")
 }

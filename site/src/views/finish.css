@@ -1,6 +1,6 @@
 #certificate {
   position: absolute;
-  top: 14%;
+  top: min(14%, 100% - 190px);
   left: max(38%, 10rem);
   display: grid;
   justify-items: center;
@@ -38,5 +38,5 @@ p { margin: 0; font-size: 0.88rem; line-height: 1.35 }
 }
 
 @media (width < 600px) {
-  #certificate { top: 46px; left: 50% }
+  #certificate { top: min(46px, 100% - 190px); left: 50% }
 }

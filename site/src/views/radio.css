@@ -11,3 +11,8 @@ p { margin: 0; font-size: 0.9rem; line-height: 1.35 }
 .jam b { color: var(--bad) }
 .finished .speaker { background: var(--good); color: var(--paper) }
 .finished b { color: var(--good) }
+
+/* On a small phone, the words need the room. */
+@media (width < 520px) and (height < 780px) {
+  .speaker { display: none }
+}

@@ -17,18 +17,6 @@ pub view Tools(play: game, keys: keyboard) {
         <Icon name={icons.line_squiggle}/>"Chalk"
       </button>
     </div>
-    <div class="endings" role="group" aria-label="End the dry run">
-      <button disabled={not play.sheet.has_chalk()} on.click={play.wipe_chalk()}>
-        "Wipe chalk"
-      </button>
-      <button
-        class.primary={play.can_ink_in and play.standing == :finished}
-        disabled={not play.can_ink_in}
-        on.click={play.ink_in()}
-      >
-        "Ink it in"
-      </button>
-    </div>
     <div class="edits">
       <TakeBack keys={keys} label="Rub out" can_act={play.picked is not none} on.act={play.erase()}>
         <Icon name={icons.eraser}/>
@@ -42,6 +30,18 @@ pub view Tools(play: game, keys: keyboard) {
       <Tool label="Clear the sheet" disabled={play.sheet.is_blank()} on.click={play.clear()}>
         <Icon name={icons.trash_2}/>
       </Tool>
+    </div>
+    <div class="endings" role="group" aria-label="End the dry run">
+      <button disabled={not play.sheet.has_chalk()} on.click={play.wipe_chalk()}>
+        "Wipe chalk"
+      </button>
+      <button
+        class.primary={play.can_ink_in and play.standing == :finished}
+        disabled={not play.can_ink_in}
+        on.click={play.ink_in()}
+      >
+        "Ink it in"
+      </button>
     </div>
   </div>
 }
