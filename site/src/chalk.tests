@@ -150,3 +150,29 @@ test "a press doesn't take off a mark that another tab has made, unheard" {
   tab.click(button)
   expect tally(tab) == expected
 }
+
+test "the help tries out two boxes that fit a turn, in pictures that show what its captions say" {
+  tab = open_tab("/")
+  tab.click("How to play")
+  pictures = List.filled_by(4, at => {
+    stacks = List.filled_by(3, stack => {
+      tab.texts(
+        css(".trials figure:nth-child({at + 1}) g[transform^='translate({108 * stack} '] text")
+      ).join("")
+    })
+
+    stacks.join("|")
+  })
+
+  expect pictures == ["FD1A|EB|C", "F|EB|CA", "FDA|E1B|C", "FDA||CB"]
+  expect tab.texts(css(".trials figcaption")) == [
+    "Chalk D as 1, and the crane tries it.",
+    "No box has 2 on top, so it jams. Wipe the chalk.",
+    "Chalk E as 1 instead.",
+    "Now F has 2 on top, so E is right. Ink it in.",
+  ]
+  tab.click("Keys")
+  for label in ["Switch between ink and chalk", "Wipe chalk", "Ink it in"] {
+    expect tab.texts(css("dialog dl dt, dialog dl dd")).has(label)
+  }
+}

@@ -6,7 +6,7 @@ import ../keyboard { commands }
 import ../rules/bay { Bay }
 import ../rules/lifts { Lift, lifts_for }
 import ../rules/ship { Ship }
-import ./container { Paintwork, stack_x, tier_y }
+import ./container { Paintwork, Slate, stack_x, tier_y }
 import ./strip { Outcome }
 
 const example = Bay { stacks: [[3, 1, 0], [2], [4]] }
@@ -16,6 +16,24 @@ const captions: List<Text> = [
   "The other stacks tie, so A goes to the left one.",
   "Now the right stack is the shorter, so B goes there.",
   "D leaves, and the driver logs two strokes.",
+]
+
+// D and E both have one box on top, but only E leaves a box that has two.
+const fork = Bay { stacks: [[5, 3, 0], [4, 1], [2]] }
+
+data Trial { key box: Int, before: Text, after: Text }
+
+const trials: List<Trial> = [
+  Trial {
+    box: 3,
+    before: "Chalk D as 1, and the crane tries it.",
+    after: "No box has 2 on top, so it jams. Wipe the chalk.",
+  },
+  Trial {
+    box: 4,
+    before: "Chalk E as 1 instead.",
+    after: "Now F has 2 on top, so E is right. Ink it in.",
+  },
 ]
 
 pub view Help(on.close) {
@@ -53,6 +71,23 @@ pub view Help(on.close) {
       <li>"Pencil notes stay with their box, and the crane ignores them."</li>
       <li>"Finish with no jams and no hints for a " <b>"clean tally"</b> "."</li>
     </ul>
+    <p>
+      "Look ahead in "
+      <b>"chalk"</b>
+      ". The crane follows it as a dry run, whose jams aren't counted. Say that the tally calls for "
+      "1 box on top on turn 1, and 2 on turn 2. Both D and E fit turn 1:"
+    </p>
+    <div class="trials">
+      for trial in trials {
+        after = fork.without(trial.box) else panic("the box is aboard")
+        <figure>
+          <TrialBay bay={fork} chalked={trial.box}/><figcaption>{trial.before}</figcaption>
+        </figure>
+        <figure>
+          <TrialBay bay={after} chalked={trial.box}/><figcaption>{trial.after}</figcaption>
+        </figure>
+      }
+    </div>
     <details>
       <summary>"Keys"</summary>
       <p>
@@ -80,6 +115,19 @@ view Example(lift: Lift) {
   </svg>
 }
 
-view ExampleBox(box: Int, stack: Int, tier: Int) {
-  <g transform="translate({stack_x(stack)} {tier_y(tier)})"><Paintwork box={box}/></g>
+view TrialBay(bay: Bay, chalked: Int) {
+  <svg viewBox="-6 -206 328 212" aria-hidden="true">
+    for stack, boxes in bay.stacks key stack {
+      for tier, box in boxes key box {
+        <ExampleBox box={box} stack={stack} tier={tier} is_chalked={box == chalked}/>
+      }
+    }
+  </svg>
+}
+
+view ExampleBox(box: Int, stack: Int, tier: Int, is_chalked: Bool = false) {
+  <g transform="translate({stack_x(stack)} {tier_y(tier)})">
+    <Paintwork box={box}/>
+    if is_chalked { <Slate turn={0}/> }
+  </g>
 }
