@@ -1,0 +1,112 @@
+// Plays barge 1 at random, beside a plain model that's written from the rules for chalk.
+import random
+import test_tabs { css }
+
+import ./playing { open_still_tab, press_all, radio, saved_count, tally }
+
+with test_tabs
+
+const answer = "BHFJCGAED"
+const labels = ".H.J....."
+const blockers = [0, 1, 1, 0, 0, 3, 0, 1, 0]
+
+fn is_chalk(mark: u8) -> Bool { mark is 'a'..='z' }
+
+fn without_chalk(marks: [u8]) -> List<u8> {
+  marks.map(mark => if is_chalk(mark) { '.' } else { mark })
+}
+
+// How many boxes a plain crane gets ashore with these marks, and whether it then jams.
+fn outcome(marks: [u8]) -> (Int, Bool) {
+  var stacks: List<List<u8>> = ["GDA", "HEB", "JFC"].map(stack => concat([stack]))
+  for turn, mark in marks.upper_ascii() {
+    fitting = stacks.filter_map(stack => stack.get(stack.size - 1 - blockers[turn]))
+    if mark == '.' { return (turn, fitting.all(box => labels.has(box))) }
+    if not fitting.has(mark) { return (turn, true) }
+    from = stacks.find_where(stack => stack.has(mark)) else panic("the box is aboard")
+    while stacks[from].pop() is some(top) and top != mark {
+      others = [0, 1, 2].filter(at => at != from)
+      to = others.min_by(at => stacks[at].size) else panic("there's another stack")
+      stacks[to].push(top)
+    }
+  }
+
+  (marks.size, false)
+}
+
+// `marks` is the tally, with a small letter for chalk.
+type Model {
+  marks: List<u8> = concat([labels]),
+  earlier: List<List<u8>> = [],
+  jams: Int = 0,
+  dry_runs: Int = 0,
+  is_solved: Bool = false,
+}
+
+fn Model.change(edit self, next: List<u8>) {
+  if next == @marks { return }
+  if not @is_solved {
+    if outcome(without_chalk(next)).1 and not outcome(without_chalk(@marks)).1 { @jams += 1 }
+    if next.any(is_chalk) and not @marks.any(is_chalk) { @dry_runs += 1 }
+    @is_solved = next == answer.bytes
+  }
+
+  @earlier.push(replace(edit @marks, next))
+}
+
+fn Model.write(edit self, box: u8, turn: Int, in_chalk: Bool) {
+  if labels.has(box) or labels[turn] != '.' { return }
+  if in_chalk and (@marks.has(box) or @marks[turn] is 'A'..='Z') { return }
+  mark = if in_chalk { box + 32 } else { box }
+  var next: List<u8> =
+    @marks.map(other => if other == box or other == box + 32 { '.' } else { other })
+  if @marks[turn] != mark { next[turn] = mark }
+  @change(next)
+}
+
+test "in any order, ink, chalk, wiping, inking in and Undo do what a plain model does" {
+  set_time_limit(120s)
+  var rng = random.new(each(1, 2, 3)), model = Model {}
+  tab = open_still_tab("/")
+  press_all(tab, ". a 5 7 .")
+  for _ in 0..70 {
+    match rng.below(12) {
+      0 => {
+        tab.press("-")
+        model.change(without_chalk(model.marks))
+      }
+      1 => {
+        tab.press("=")
+        if not outcome(model.marks).1 { model.change(model.marks.upper_ascii()) }
+      }
+      2 | 3 => if model.earlier.pop() is some(marks) {
+        tab.press("ctrl+z")
+        model.marks = marks
+      }
+      choice => {
+        // Most numbers are the next one, and are right, so that the crane gets somewhere.
+        turn = if rng.below(3) == 0 { rng.below(9) } else { min(outcome(model.marks).0, 8) }
+        box = answer[if rng.below(3) == 0 { rng.below(9) } else { turn }]
+        keys = "{Char(box + 32)} {turn + 1}"
+        press_all(tab, if choice < 6 { keys } else { ", {keys} ," })
+        model.write(box, turn, choice >= 6)
+      }
+    }
+
+    expect tally(tab).bytes == model.marks
+    ((turns, is_jam), (ink_turns, is_ink_jam)) =
+      (outcome(model.marks), outcome(without_chalk(model.marks)))
+    expect tab.count(css("#strip .bay")) == min(turns + 1, 9)
+    expect tab.count(css("#strip .chalk-mark")) == min(turns, 8) - min(ink_turns, 8)
+    report = radio(tab)
+    expect report.starts_with("Jammed on turn {turns + 1}.") == is_ink_jam
+    expect report.starts_with("The dry run jams on turn {turns + 1}.")
+      == (is_jam and not is_ink_jam)
+    expect ["jams", "dry_runs"].map(name => saved_count(tab, "barge-1", name))
+      == [model.jams, model.dry_runs]
+    expect (tab.count(css(".tick")) == 1) == model.is_solved
+  }
+
+  // None of that has touched A's notes.
+  expect (tab.stored(:local, "crane-drivers-tally") else "").contains(`"notes":[[4,6],[],`)
+}
