@@ -49,6 +49,8 @@ pub fn Progress.of(puzzle: Puzzle, numbering: Numbering) -> Progress {
 
   // This is the replay that the page draws, so all that `Replay.of` claims has to hold of it.
   claim result.replay == Replay.of(puzzle.clues, numbering)
+  claim result.replay.follows(puzzle.clues)
+  claim every turn, box in result.replay.order { numbering[turn] == box }
 
   // The driver gives the true reason for stopping where that replay does.
   claim is_reason_for_stop(result.standing, result.replay, puzzle.clues, numbering)

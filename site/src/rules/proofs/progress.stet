@@ -11,7 +11,7 @@ proof fn same_boxes_same_bay(puzzle: Puzzle, replay: Replay, turns: Int) {
 }
 
 // A puzzle labels a box just once, and the player can't give it a second number.
-proof fn box_has_one_number(puzzle: Puzzle, sheet: Sheet, turn: Int, box: BoxId) {
+pub proof fn box_has_one_number(puzzle: Puzzle, sheet: Sheet, turn: Int, box: BoxId) {
   require sheet.labels == puzzle.clues.labels and sheet.numbering.get(turn) == some(some(box))
   claim puzzle.solution.order.count_of(box) == 1
   claim every other, answer in sheet.numbering { (answer == box) == (other == turn) }
