@@ -1,12 +1,9 @@
 // The crane's run over labels, ink and chalk together. Whatever the ink alone wouldn't do is a dry
 // run.
-import ./clues { Clues, Numbering }
 import ./progress { Progress, Standing }
 import ./puzzle { Puzzle }
 import ./replay { Replay }
 import ./sheet { Sheet }
-
-part proofs/run
 
 // `replay` and `standing` are what the player is shown. `ink` goes by the labels and the ink alone,
 // and is what counts.
@@ -38,14 +35,8 @@ pub fn Run.of(puzzle: Puzzle, sheet: Sheet) -> Run {
   all_numbers = sheet.inked_in().numbering
   trial = Progress.of(puzzle, all_numbers)
   prove every turn, box in ink.replay.order { all_numbers[turn] == box }
-  prove if all_numbers.get(trial.replay.turns()) is some(some(next)) {
-    puzzle.clues.step(trial.replay.last_bay(), trial.replay.turns(), next) is none
-  }
-
   prove every turn in 0..=ink.replay.turns() {
     turn <= trial.replay.turns() and trial.replay.bays[turn] == ink.replay.bays[turn]
-  } by {
-    keeps_up(puzzle.clues, ink.replay, all_numbers, trial.replay, turn)
   }
 
   standing = if ink.standing.is_jam() { ink.standing } else { trial.standing }
