@@ -2,7 +2,7 @@
 
 A logic puzzle. A crane unloaded a ship in numbered order, first lifting any boxes in the way onto the shortest other stack, with ties going left. Most of the numbers have washed off. From the starting stacks, and the driver's tally of how many boxes were moved on each turn, work out every box's number.
 
-Pick a box in any picture, and then its number in the tally, in ink, pencil or chalk. The crane replays as far as your numbers go, and a strip shows the bay before each turn. Chalk is for dry runs, whose jams aren't counted. Hints explain the next deduction. There are four ships, of 9 to 20 boxes, with 9,999 jobs each. A job's address can be sent to a friend, and your work is kept in the browser. "How to play" has a worked turn and the keys.
+Pick a box in any picture, and then its number in the tally, in ink, pencil or chalk. The crane replays as far as your numbers go, and a strip shows the bay before each turn. Chalk is for dry runs, whose jams aren't counted. Hints explain the next deduction. There are four ships, of 9 to 20 boxes, with 9,999 jobs each. A job's address can be sent to a friend, and your work is kept in the browser. "How to play" has a worked turn, a dry run and the keys.
 
 It's written in Stet, whose pages are experimental. It has only been tried in Chromium.
 
@@ -23,10 +23,12 @@ These are proved, for any call that returns. The files are in site/src/rules.
 - **A puzzle has one answer.** No other order fits its log and its labels (puzzle.stet, deduce.stet).
 - **A job is finished when its numbers are the original ones, and only then.** A player who has made no mistake never has a jam (progress.stet).
 - **Every jam is reported, for its true reason.** A box that doesn't tally is aboard, under a count that isn't the log's. At a dead end, no box fits. When an earlier number is blamed, one is wrong (progress.stet).
-- **A label is never changed,** and a box that the player numbers has no second number (sheet.stet).
-- **A box keeps its pencil notes.** Writing a number changes no notes, and pencilling or rubbing out changes only that box's. Rubbing out ink leaves the notes under it (sheet.stet).
-- **A sheet is rebuilt from its saved marks just as it was.** If they can be read but some make no sense, each box gets back those that the player could have made, and no others (sheet.stet). No two jobs are saved under one name (job.stet).
-- **Marking a job changes no other job's record,** or its damaged text. When a save is taken apart into its jobs, each gets what its own part says, and a part that can't be read is kept (saves.stet). Finding the parts, writing them back, and the shortcut that reads a sound save whole are only tested.
+- **A label is never changed** (sheet.stet). Across labels, ink and chalk, a box has one number at most, and a number one box (run.stet).
+- **Chalking and wiping change no label, ink or pencil note.** Chalk goes on just where the box and the number have no label or ink. Ink replaces only the chalk on its box or its number, and inking in turns each chalked number to ink on the same box (sheet.stet).
+- **A dry run moves the boxes, and stops, as the same numbers would in ink.** It changes no bay that the ink alone reaches, and if the ink jams, that's the jam that the page is given. Whether the ink has jammed or finished doesn't depend on chalk (run.stet). That the page counts jams and solves a job by the ink alone is only tested.
+- **A box keeps its pencil notes.** Writing a number changes no notes, and pencilling or rubbing out changes only that box's. Rubbing out ink or chalk leaves the notes under it (sheet.stet).
+- **A sheet is rebuilt from its saved marks just as it was.** If they can be read but some make no sense, each box gets back those that the player could have made, and no others. So saved chalk never takes the place of a label or ink (sheet.stet). No two jobs are saved under one name (job.stet).
+- **Marking a job changes no other job's record,** or its damaged text, and a solved job's counts never change. When a save is taken apart into its jobs, each gets what its own part says, and a part that can't be read is kept (saves.stet). Finding the parts, writing them back, and the shortcut that reads a sound save whole are only tested.
 - **A hint never names a wrong number,** or calls a right one wrong. It lists every other box that fits the turn, and each of those does jam by the turn that it gives (hint.stet).
 
 These are checked on every deal, and it's proved that no puzzle can be made without them (puzzle.stet).
@@ -41,8 +43,8 @@ The proofs say nothing of the state or the views outside site/src/rules. These a
 
 - The dealer always comes up with a puzzle, and it's the one that was released. The scripts in test/ deal all 39,996 jobs, as native code, and the page tests compare a few on each ship with what the browser deals. A second crane, which shares no code with the first, searches every order of some jobs on each ship.
 - The page hands the rules the right sheet and puzzle, and uses what they return (game.stet, crane.stet).
-- All that's drawn or said: the strip, the crane's movements, and the words of the reports, the hints and the help. That includes a moved box showing its letter and its pencil notes in every view. drawings.tests plays a job on each ship, and reads every frame back against a plain crane.
-- Writing to the browser's storage and reading it back, Undo, two tabs at once, the keys and typed numbers, the notices, the address, the counts of jams and hints, and fitting a small screen.
+- All that's drawn or said: the strip and its marks for chalk, the crane's movements, and the words of the reports, the hints and the help. That includes a moved box showing its letter and its pencil notes in every view. drawings.tests plays a job on each ship, and reads every frame back against a plain crane.
+- Writing to the browser's storage and reading it back, Undo, two tabs at once, the keys and typed numbers, the notices, the address, when a jam, a hint or a dry run is counted, when "Ink it in" is available, and fitting a small screen. chalk_model.tests plays at random in ink and chalk, beside a plain model.
 
 ## Chalk
 
@@ -55,12 +57,12 @@ These must always hold.
 This is how it works.
 
 - The comma key takes up chalk, or ink if chalk is in hand. With chalk in hand, every way of numbering a box writes chalk, but a hint always writes ink.
-- Chalk moves and comes off as ink does, and covers a box's notes in the same way. It's refused on a box or a number that has a label or ink. Ink replaces any chalk on its box or its number.
+- Chalk moves and comes off as ink does, and covers a box's notes in the same way. It's refused on a box or a number that has a label or ink. Ink replaces any chalk on its box or its number. If Enter or a double click is refused chalk, a notice says why, and the radio's button is disabled.
 - A chalked number is on a round slate with a dashed edge, and the tally shows its box as a small letter. A screen reader says that it's chalk.
 - The crane, the strip, the radio and the replay's controls follow labels, ink and chalk together. So the next number, which Enter gives, is the one at which the dry run has stopped, whichever tool is in hand. The strip marks each bay that the ink alone wouldn't reach.
 - If the ink alone jams, that's the jam that's reported. Any other is reported as a dry run's, and isn't counted. Hints and being solved go by labels and ink alone.
 - "Wipe chalk" (the - key) removes all of it, and "Ink it in" (the = key) turns all of it to ink, unless the crane is jammed. Each is one step for Undo, and leaves the same tool in hand. Clearing the sheet clears chalk too.
-- Chalk is saved with the sheet. Saved chalk that clashes with a label or ink is dropped.
+- Chalk is saved with the sheet. Saved chalk that clashes with a label or ink is dropped. If this tab missed another's change, "Wipe chalk" and "Ink it in" act on that tab's chalk too.
 - A dry run is counted when a mark puts chalk on a sheet that had none. Undo, Redo and clearing never change that count, and it stops once the job is solved. The certificate gives it unless it's zero, and it doesn't spoil a clean tally.
 
 ## What the brief left open
@@ -89,6 +91,7 @@ This is how it works.
 ## Limits
 
 - A browser that's killed can lose its last minute of work.
+- A tab that still has the release from before chalk drops every job's chalk and count of dry runs when it saves.
 - If damage turns one job's name into another's, there's no telling which part is whose, so that job gets the first that can be read.
 
 ## The code

@@ -32,7 +32,8 @@ fn is_in_window(tab: BrowserTab, text: Str, width: Int, height: Int) -> Bool {
 
 test "at any size and scroll, just the latest notice shows, in sight and clear of the controls" {
   set_time_limit(120s)
-  (width, height) = each((340, 600), (375, 667), (667, 375), (700, 800), (920, 400), (1366, 768))
+  (width, height) =
+    each((340, 600), (375, 667), (667, 375), (700, 800), (920, 400), (1366, 650), (1366, 768))
   tab = open_still_tab("/?ship=leviathan&job=1")
   tab.resize(width, height)
   places = tab.bounding_boxes(css("#tally, #tools"))
