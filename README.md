@@ -65,6 +65,22 @@ This is how it works.
 - Chalk is saved with the sheet. Saved chalk that clashes with a label or ink is dropped. If this tab missed another's change, "Wipe chalk" and "Ink it in" act on that tab's chalk too.
 - A dry run is counted when a mark puts chalk on a sheet that had none. Undo, Redo and clearing never change that count, and it stops once the job is solved. The certificate gives it unless it's zero, and it doesn't spoil a clean tally.
 
+## Notes for a number that's taken
+
+These must always hold.
+
+- Giving a box a number takes no other number out of any notes, and never changes that box's own notes.
+- One Undo takes the number back, and restores every note that went with it.
+
+This is how it works.
+
+- When a box is given a number in ink, right or wrong, that number is rubbed out of every other box's notes, even those that ink or chalk covers. That goes for the tally, typed digits, Enter, a double click, the radio's button, a hint and "Ink it in".
+- Chalk only tries a number out, so it changes no notes until it's inked in.
+- "Ink it in" leaves the notes as inking its numbers one at a time would. So if it makes F 5 and J 6, J keeps a note of 6, and loses a note of 5.
+- A number that's refused or dropped changes no notes, and nor does one that the box already has in ink.
+- The notes go in the same step as the number, for Undo and Redo. They don't come back when the number is rubbed out or moved.
+- A number that another box has in ink or chalk can still be pencilled. That note stays, across a reload too, until the number is next given to another box. Opening a save rubs out no such note.
+
 ## What the brief left open
 
 - The crane follows only written numbers, and waits at a missing one even where one box alone fits.
