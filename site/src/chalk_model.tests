@@ -1,4 +1,5 @@
-// Plays barge 1 at random, beside a plain model that's written from the rules for chalk.
+// Plays barge 1 at random, beside a plain model that's written from the rules for chalk and
+// for notes.
 import random
 import test_tabs { css }
 
@@ -34,10 +35,11 @@ fn outcome(marks: [u8]) -> (Int, Bool) {
   (marks.size, false)
 }
 
-// `marks` is the tally, with a small letter for chalk.
+// `marks` is the tally, with a small letter for chalk. A note is a box's letter and a turn.
 type Model {
   marks: List<u8> = concat([labels]),
-  earlier: List<List<u8>> = [],
+  notes: List<(u8, Int)>,
+  earlier: List<(List<u8>, List<(u8, Int)>)> = [],
   jams: Int = 0,
   dry_runs: Int = 0,
   is_solved: Bool = false,
@@ -51,7 +53,11 @@ fn Model.change(edit self, next: List<u8>) {
     @is_solved = next == answer.bytes
   }
 
-  @earlier.push(replace(edit @marks, next))
+  @earlier.push((replace(edit @marks, next), @notes))
+}
+
+fn Model.rub_out_notes(edit self, holder: u8, turn: Int) {
+  @notes.retain(((box, noted)) => box == holder or noted != turn)
 }
 
 fn Model.write(edit self, box: u8, turn: Int, in_chalk: Bool) {
@@ -62,11 +68,30 @@ fn Model.write(edit self, box: u8, turn: Int, in_chalk: Bool) {
     @marks.map(other => if other == box or other == box + 32 { '.' } else { other })
   if @marks[turn] != mark { next[turn] = mark }
   @change(next)
+  if @marks[turn] == box { @rub_out_notes(box, turn) }
+}
+
+fn Model.ink_in(edit self) {
+  chalked = @marks
+  @change(chalked.upper_ascii())
+  for turn, mark in chalked {
+    if is_chalk(mark) { @rub_out_notes(mark - 32, turn) }
+  }
+}
+
+// What the browser keeps for these notes, which includes those that are covered.
+fn Model.saved_notes(self) -> Text {
+  lists = "ABCDEFGHJ".bytes.map(box => {
+    turns = List.filled_by(9, turn => turn).filter(turn => @notes.has((box, turn)))
+    "[{turns.map(turn => "{turn}").join(",")}]"
+  })
+
+  "\"notes\":[{lists.join(",")}]"
 }
 
 test "in any order, ink, chalk, wiping, inking in and Undo do what a plain model does" {
   set_time_limit(120s)
-  var rng = random.new(each(1, 2, 3)), model = Model {}
+  var rng = random.new(each(1, 2, 3)), model = Model { notes: [('A', 4), ('A', 6)] }
   tab = open_still_tab("/")
   press_all(tab, ". a 5 7 .")
   for _ in 0..70 {
@@ -77,11 +102,12 @@ test "in any order, ink, chalk, wiping, inking in and Undo do what a plain model
       }
       1 => {
         tab.press("=")
-        if not outcome(model.marks).1 { model.change(model.marks.upper_ascii()) }
+        if not outcome(model.marks).1 { model.ink_in() }
       }
-      2 | 3 => if model.earlier.pop() is some(marks) {
+      2 | 3 => if model.earlier.pop() is some((marks, notes)) {
         tab.press("ctrl+z")
         model.marks = marks
+        model.notes = notes
       }
       choice => {
         // Most numbers are the next one, and are right, so that the crane gets somewhere.
@@ -105,8 +131,6 @@ test "in any order, ink, chalk, wiping, inking in and Undo do what a plain model
     expect ["jams", "dry_runs"].map(name => saved_count(tab, "barge-1", name))
       == [model.jams, model.dry_runs]
     expect (tab.count(css(".tick")) == 1) == model.is_solved
+    expect (tab.stored(:local, "crane-drivers-tally") else "").contains(model.saved_notes())
   }
-
-  // None of that has touched A's notes.
-  expect (tab.stored(:local, "crane-drivers-tally") else "").contains(`"notes":[[4,6],[],`)
 }

@@ -89,6 +89,14 @@ test "on every ship, each box has its own marks in every drawing, after each tur
   for turn in open_turns {
     write(tab, letter(order[turn]), turn + 1)
     expected[turn] = "{letter(order[turn])}{turn + 1}"
+
+    // The first number rubs out the last box's note, so that's pencilled again.
+    if turn == open_turns[0] {
+      tab.click("Pencil")
+      write(tab, letter(order[open_turns[open_turns.size - 1]]), turn + 1)
+      tab.click("Ink")
+    }
+
     wait(100ms)
     for drawings in ["#plan", "#strip", "#scene"] {
       expect tab.texts(css("{drawings} .box")).filter(text => not expected.has(text)) == []

@@ -110,7 +110,8 @@ pub fn Sheet.restore(
   for turn, answer in numbering {
     invariant sheet.has_saved_numbers(numbering, turn) and not sheet.has_chalk()
 
-    if answer is some(box) { sheet.write(box, turn) }
+    // `write` would rub out the notes that were pencilled after their number was taken.
+    if answer is some(box) { sheet.put_ink(box, turn) }
   }
 
   for turn, chalked in chalk {
@@ -218,9 +219,9 @@ pub fn Sheet.takes_chalk(self, box: BoxId, turn: Int) -> Bool {
   @is_open(box, turn) and @numbering[turn] is none and @turn_of(box) is none
 }
 
-// Inks this turn's number on the box, in place of any that it had. Another box may lose it.
+// Inks this turn's number on the box, in place of any that it had. Another box may lose it, and
+// it's rubbed out of every other box's notes.
 pub fn Sheet.write(edit self, box: BoxId, turn: Int) {
-  claim @notes == old @notes
   claim if (old self).is_open(box, turn) {
     every other, was in old @numbering {
       @numbering[other] == if other == turn { some(box) } else if was == box { none } else { was }
@@ -236,10 +237,45 @@ pub fn Sheet.write(edit self, box: BoxId, turn: Int) {
     }
   }
 
+  // Once the box is given the number, no other has a note of it. If it's refused, or the box had it
+  // already, nothing changes.
+  claim if (old self).is_open(box, turn) and (old @numbering)[turn] != box {
+    every other, turns in @notes { other == box or not turns.has(turn) }
+  } else {
+    self == old self
+  }
+
+  // The player loses none of this box's notes, and no note of any other number.
+  claim every other, was in old @notes {
+    if other == box {
+      @notes[other] == was
+    } else {
+      every noted: Int { noted == turn or @notes[other].has(noted) == was.has(noted) }
+    }
+  }
+
+  before = @numbering
+  @put_ink(box, turn)
+  @rub_out_notes_taken_since(before)
+}
+
+fn Sheet.put_ink(edit self, box: BoxId, turn: Int) {
   if not @is_open(box, turn) { return }
   @unnumber(box)
   @chalk[turn] = none
   @numbering[turn] = box
+}
+
+// A number that's still on the same box leaves its notes, since they were pencilled on purpose.
+fn Sheet.rub_out_notes_taken_since(edit self, before: Numbering) {
+  require before.size == @numbering.size
+
+  @notes = List.filled_by(@notes.size, box => {
+    @notes[box].filter(turn => {
+      holder = @numbering[turn]
+      holder is none or holder == box or holder == before[turn]
+    })
+  })
 }
 
 // Chalks this turn's number on the box, in place of any chalk that either had.
@@ -265,15 +301,25 @@ pub fn Sheet.wipe_chalk(edit self) {
 }
 
 pub fn Sheet.inked_in(self) -> Sheet {
-  claim result.labels == @labels and result.notes == @notes and not result.has_chalk()
+  claim result.labels == @labels and not result.has_chalk()
 
   // Each chalked number is now in ink on the same box, and no other number has changed.
   claim every turn, chalked in @chalk {
     result.numbering[turn] == if chalked is none { @numbering[turn] } else { chalked }
   }
 
+  // A box loses just its notes of the numbers that were chalked on other boxes.
+  claim every box, was in @notes {
+    every noted: Int {
+      is_taken = @chalk.get(noted) is some(some(holder)) and holder != box
+      result.notes[box].has(noted) == (was.has(noted) and not is_taken)
+    }
+  }
+
   numbering = List.filled_by(@labels.size, turn => @holder_of(turn))
-  Sheet { ..self, numbering, chalk: List.filled(@labels.size, none) }
+  var inked = Sheet { ..self, numbering, chalk: List.filled(@labels.size, none) }
+  inked.rub_out_notes_taken_since(@numbering)
+  inked
 }
 
 // Pencils this turn's number on the box, or rubs it out if it's there. Ink or chalk would hide the

@@ -1,0 +1,171 @@
+// A number that's given to a box is rubbed out of the other boxes' pencil notes.
+import test_tabs { BrowserTab, css, open_tab, wait }
+
+import ./playing {
+  box_in, marks_on, notice, open_begun_coaster, open_still_tab, pick, press_all, press_number,
+  radio, saved_count, tally, write,
+}
+
+with test_tabs
+
+const key = "crane-drivers-tally"
+
+// What a screen reader says for each box whose notes are showing.
+fn notes(tab: BrowserTab) -> List<Text> {
+  tab.texts(css("#plan .box[aria-label*='maybe'] .letter"))
+    .sorted()
+    .map(letter => tab.name_of(box_in("#plan", letter)))
+}
+
+test "a taken number's notes go in every view, in one step for Undo, and its own box keeps its notes" {
+  tab = open_still_tab("/")
+  press_all(tab, ". a 1 7 b 1 9 c 1 5 . b 1")
+  expect tally(tab) == "BH.J....."
+  for drawing in ["#plan", "#aboard", "#frame-1", "#frame-2", "#frame-3"] {
+    expect ["A", "C"].map(letter => marks_on(tab, drawing, letter)) == ["7", "5"]
+    expect tab.name_of(box_in(drawing, "A")) == "Box A, maybe 7"
+  }
+
+  tab.click("Undo")
+  expect tally(tab) == ".H.J....."
+  expect notes(tab) == ["Box A, maybe 1, 7", "Box B, maybe 1, 9", "Box C, maybe 1, 5"]
+  tab.click("Redo")
+  tab.reload()
+  press_all(tab, "b backspace")
+  expect notes(tab) == ["Box A, maybe 7", "Box B, maybe 1, 9", "Box C, maybe 5"]
+}
+
+test "every way of inking a number rubs out its notes, and one Undo brings them back" {
+  tab = open_tab("/")
+  press_all(tab, ". a 1 7 .")
+  match each("click", "digit", "Enter", "double click", "radio", "hint") {
+    "click" => write(tab, "B", 1)
+    "digit" => press_all(tab, "b 1")
+    "Enter" => press_all(tab, "b enter")
+    "double click" => tab.double_click(box_in("#aboard", "B"))
+    "radio" => {
+      pick(tab, "B")
+      tab.click("Make B number 1")
+    }
+    else => tab.click("Hint")
+  }
+
+  expect tally(tab) == "BH.J....." and notes(tab) == ["Box A, maybe 7"]
+  tab.click("Undo")
+  expect tally(tab) == ".H.J....." and notes(tab) == ["Box A, maybe 1, 7"]
+}
+
+test "a wrong number rubs out its notes too, and they stay gone when a hint rubs it out" {
+  tab = open_tab("/")
+  press_all(tab, ". a 1 7 b 1 . a 1")
+  expect radio(tab).starts_with("Jammed on turn 2.") and saved_count(tab, "barge-1", "jams") == 1
+  expect notes(tab) == []
+  tab.click("Hint")
+  expect tally(tab) == ".H.J....." and notes(tab) == ["Box A, maybe 1, 7"]
+}
+
+test "a note that's covered by ink goes too, but not for a number that's refused" {
+  tab = open_tab("/")
+  press_all(tab, ". a 1 7 . 7 h 1")
+  expect notice(tab) == "Box H still has its label. Pick one that has lost it."
+  press_all(tab, "a backspace")
+  expect notes(tab) == ["Box A, maybe 1, 7"]
+  press_all(tab, "7 b 1")
+  expect tally(tab) == "BH.J..A.."
+  press_all(tab, "a backspace")
+  expect notes(tab) == ["Box A, maybe 7"]
+}
+
+test "a box that loses its number to another loses its note of it" {
+  tab = open_tab("/")
+  press_all(tab, ". a 5 7 . 5 c 5")
+  expect tally(tab) == ".H.JC...." and notes(tab) == ["Box A, maybe 7"]
+}
+
+test "a note of a number that's already taken stays until that number is next given" {
+  tab = open_tab("/")
+  press_all(tab, "b 1 . a 1 3 7 .")
+  expect notes(tab) == ["Box A, maybe 1, 3, 7"]
+  tab.double_click(box_in("#plan", "F"))
+  expect tally(tab) == "BHFJ....." and notes(tab) == ["Box A, maybe 1, 7"]
+  tab.reload()
+  expect tally(tab) == "BHFJ....." and notes(tab) == ["Box A, maybe 1, 7"]
+  press_all(tab, "b 1")
+  expect tally(tab) == ".HFJ....." and notes(tab) == ["Box A, maybe 1, 7"]
+  tab.press("1")
+  expect tally(tab) == "BHFJ....." and notes(tab) == ["Box A, maybe 7"]
+}
+
+test "an older save opens with its notes of numbers that are taken" {
+  tab = open_tab("/")
+  tab.store(:local, key, `{"records": {"barge-1": {"numbering": [1], "notes": [[0,6], [], [0]]}}}`)
+  tab.reload()
+  expect tally(tab) == "BH.J....." and notes(tab) == ["Box A, maybe 1, 7", "Box C, maybe 1"]
+}
+
+test "a dropped number rubs out no notes, and nor does the first digit of a longer one" {
+  tab = open_tab("/?ship=coaster&job=3")
+  press_all(tab, ". k 1 enter 1 0 1 1 . g 1 3")
+  expect notes(tab) == ["Box K, maybe 1, 10, 11"]
+  press_all(tab, "1 0")
+  expect tally(tab) == ".L.D...HBG.E" and notes(tab) == ["Box K, maybe 1, 11"]
+}
+
+test "a hint rubs out the notes for its number, whichever tool is in hand" {
+  tab = open_begun_coaster()
+  press_all(tab, ". a 5 7 j 5 6 7")
+  tab.click(each("Ink", "Pencil", "Chalk"))
+  tab.click("Hint")
+  expect tally(tab) == "CLMDF..HB..E" and notes(tab) == ["Box A, maybe 7", "Box J, maybe 6, 7"]
+}
+
+test "inking in rubs out the notes for each number, and one Undo brings back the chalk and the notes" {
+  tab = open_begun_coaster()
+  press_all(tab, ", f 5 j 6 . a 5 6 7")
+  tab.click("Ink it in")
+  expect tally(tab) == "CLMDFJ.HB..E" and notes(tab) == ["Box A, maybe 7"]
+  tab.click("Undo")
+  expect tally(tab) == "CLMDfj.HB..E" and notes(tab) == ["Box A, maybe 5, 6, 7"]
+}
+
+test "boxes that are inked in together lose their notes of each other's numbers, and not of their own" {
+  tab = open_begun_coaster()
+  press_all(tab, ". f 5 6 7 j 5 6 7 , f 5 j 6 = backspace f backspace")
+  expect tally(tab) == "CLMD...HB..E" and notes(tab) == ["Box F, maybe 5, 7", "Box J, maybe 6, 7"]
+}
+
+test "chalk rubs out no notes, and nor does an Ink it in that's refused" {
+  tab = open_tab("/")
+  press_all(tab, ". a 1 7 b 1 , a 1 =")
+  expect tally(tab) == "aH.J....." and notes(tab) == ["Box B, maybe 1"]
+  press_all(tab, "b 1 -")
+  expect tally(tab) == ".H.J....." and notes(tab) == ["Box A, maybe 1, 7", "Box B, maybe 1"]
+}
+
+test "a note that's covered by chalk goes too" {
+  tab = open_tab("/")
+  press_all(tab, ". a 1 7 , 7 , b 1 -")
+  expect tally(tab) == "BH.J....." and notes(tab) == ["Box A, maybe 7"]
+}
+
+test "a number rubs out the note that another tab has only just pencilled, and leaves its others" {
+  (first, second) = (open_tab("/"), open_tab("/"))
+  press_all(first, ". a")
+  press_all(second, "b")
+  for number in [7, 1] { press_number(first, number) }
+  press_number(second, 1)
+  wait(100ms)
+  for tab in [first, second] { expect notes(tab) == ["Box A, maybe 7"] }
+  second.click("Undo")
+  wait(100ms)
+  for tab in [first, second] { expect notes(tab) == ["Box A, maybe 1, 7"] }
+}
+
+test "repeating a number that another tab has given, unheard, leaves the notes pencilled since" {
+  tab = open_tab("/")
+  pick(tab, "B")
+  saved = `{"records": {"barge-1": {"numbering": [1], "notes": [[0,6]]}}}`
+  tab.store(:local, key, saved, is_heard: false)
+  tab.click(each("Make B number 1", css("#number-1")))
+  expect tally(tab) == "BH.J....." and notes(tab) == ["Box A, maybe 1, 7"]
+}
