@@ -169,3 +169,10 @@ test "repeating a number that another tab has given, unheard, leaves the notes p
   tab.click(each("Make B number 1", css("#number-1")))
   expect tally(tab) == "BH.J....." and notes(tab) == ["Box A, maybe 1, 7"]
 }
+
+test "the help says that inking a number rubs out its notes" {
+  tab = open_tab("/")
+  tab.click("How to play")
+  sentence = "Inking a number on a box, right or wrong, rubs it out of every other box's notes."
+  expect tab.texts(css("dialog li")).any(text => text.ends_with(sentence))
+}

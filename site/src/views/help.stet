@@ -68,7 +68,10 @@ pub view Help(on.close) {
         "If several boxes fit a turn, look ahead, and all but one will jam. The most turns that you'll need to look ahead are "
         "{Ship.all.map(ship => "{ship.foresight} on the {ship.name}").join(", ")}."
       </li>
-      <li>"Pencil notes stay with their box, and the crane ignores them."</li>
+      <li>
+        "Pencil notes stay with their box, and the crane ignores them. "
+        "Inking a number on a box, right or wrong, rubs it out of every other box's notes."
+      </li>
       <li>"Finish with no jams and no hints for a " <b>"clean tally"</b> "."</li>
     </ul>
     <p>
