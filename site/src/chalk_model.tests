@@ -17,6 +17,10 @@ fn without_chalk(marks: [u8]) -> List<u8> {
   marks.map(mark => if is_chalk(mark) { '.' } else { mark })
 }
 
+fn without_box(marks: [u8], box: u8) -> List<u8> {
+  marks.map(mark => if mark == box or mark == box + 32 { '.' } else { mark })
+}
+
 // How many boxes a plain crane gets ashore with these marks, and whether it then jams.
 fn outcome(marks: [u8]) -> (Int, Bool) {
   var stacks: List<List<u8>> = ["GDA", "HEB", "JFC"].map(stack => concat([stack]))
@@ -45,8 +49,8 @@ type Model {
   is_solved: Bool = false,
 }
 
-fn Model.change(edit self, next: List<u8>) {
-  if next == @marks { return }
+fn Model.change(edit self, next: List<u8>, is_pencil: Bool = false) {
+  if next == @marks and not is_pencil { return }
   if not @is_solved {
     if outcome(without_chalk(next)).1 and not outcome(without_chalk(@marks)).1 { @jams += 1 }
     if next.any(is_chalk) and not @marks.any(is_chalk) { @dry_runs += 1 }
@@ -64,11 +68,18 @@ fn Model.write(edit self, box: u8, turn: Int, in_chalk: Bool) {
   if labels.has(box) or labels[turn] != '.' { return }
   if in_chalk and (@marks.has(box) or @marks[turn] is 'A'..='Z') { return }
   mark = if in_chalk { box + 32 } else { box }
-  var next: List<u8> =
-    @marks.map(other => if other == box or other == box + 32 { '.' } else { other })
+  var next = without_box(@marks, box)
   if @marks[turn] != mark { next[turn] = mark }
   @change(next)
   if @marks[turn] == box { @rub_out_notes(box, turn) }
+}
+
+fn Model.pencil(edit self, box: u8, turn: Int) {
+  if labels.has(box) or labels[turn] != '.' { return }
+  was_showing = @notes.has((box, turn)) and not @marks.upper_ascii().has(box)
+  @change(without_box(@marks, box), is_pencil: true)
+  @notes.retain(note => note != (box, turn))
+  if not was_showing { @notes.push((box, turn)) }
 }
 
 fn Model.ink_in(edit self) {
@@ -89,9 +100,10 @@ fn Model.saved_notes(self) -> Text {
   "\"notes\":[{lists.join(",")}]"
 }
 
-test "in any order, ink, chalk, wiping, inking in and Undo do what a plain model does" {
+test "in any order, ink, chalk, pencil, wiping, inking in and Undo do what a plain model does" {
   set_time_limit(120s)
-  var rng = random.new(each(1, 2, 3)), model = Model { notes: [('A', 4), ('A', 6)] }
+  (seed, uses_pencil) = each((1, false), (2, false), (3, false), (4, true), (5, true))
+  var rng = random.new(seed), model = Model { notes: [('A', 4), ('A', 6)] }
   tab = open_still_tab("/")
   press_all(tab, ". a 5 7 .")
   for _ in 0..70 {
@@ -113,6 +125,13 @@ test "in any order, ink, chalk, wiping, inking in and Undo do what a plain model
         // Most numbers are the next one, and are right, so that the crane gets somewhere.
         turn = if rng.below(3) == 0 { rng.below(9) } else { min(outcome(model.marks).0, 8) }
         box = answer[if rng.below(3) == 0 { rng.below(9) } else { turn }]
+        if uses_pencil {
+          // This is the note that the number may rub out.
+          noted = answer[rng.below(9)]
+          press_all(tab, ". {Char(noted + 32)} {turn + 1} .")
+          model.pencil(noted, turn)
+        }
+
         keys = "{Char(box + 32)} {turn + 1}"
         press_all(tab, if choice < 6 { keys } else { ", {keys} ," })
         model.write(box, turn, choice >= 6)

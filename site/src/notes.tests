@@ -1,10 +1,13 @@
 // A number that's given to a box is rubbed out of the other boxes' pencil notes.
+import json
 import test_tabs { BrowserTab, css, open_tab, wait }
 
 import ./playing {
   box_in, marks_on, notice, open_begun_coaster, open_still_tab, pick, press_all, press_number,
   radio, saved_count, tally, write,
 }
+import ./rules/deal { deal }
+import ./words
 
 with test_tabs
 
@@ -168,6 +171,24 @@ test "repeating a number that another tab has given, unheard, leaves the notes p
   tab.store(:local, key, saved, is_heard: false)
   tab.click(each("Make B number 1", css("#number-1")))
   expect tally(tab) == "BH.J....." and notes(tab) == ["Box A, maybe 1, 7"]
+}
+
+test "with every note on a leviathan, inking it all in leaves each box a note of just its own number" {
+  puzzle = deal(:leviathan, 1)
+  (order, labels) = (puzzle.solution.order, puzzle.clues.labels)
+  every_note = json.encode(List.filled(20, List.filled_by(20, turn => turn)))
+  part = "\{\"chalk\": {json.encode(order)}, \"notes\": {every_note}}"
+  tab = open_still_tab("/?ship=leviathan&job=1")
+  tab.store(:local, key, "\{\"records\": \{\"leviathan-1\": {part}}}")
+  tab.reload()
+  tab.press("=")
+  var left = List.filled(20, List<Int>())
+  for turn, box in order {
+    if labels[turn] is none { left[box].push(turn) }
+  }
+
+  expect tally(tab) == order.map(box => "{words.letter(box)}").join("")
+  expect (tab.stored(:local, key) else "").contains("\"notes\":{json.encode(left)}")
 }
 
 test "the help says that inking a number rubs out its notes" {
