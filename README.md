@@ -2,7 +2,7 @@
 
 A logic puzzle. A crane unloaded a ship in numbered order, first lifting any boxes in the way onto the shortest other stack, with ties going left. Most of the numbers have washed off. From the starting stacks, and the driver's tally of how many boxes were moved on each turn, work out every box's number.
 
-Pick a box in any picture, and then its number in the tally, in ink, pencil or chalk. The crane replays as far as your numbers go, and a strip shows the bay before each turn. Chalk is for dry runs, whose jams aren't counted. Hints explain the next deduction. There are four ships, of 9 to 20 boxes, with 9,999 jobs each. A job's address can be sent to a friend, and your work is kept in the browser. "How to play" has a worked turn, a dry run and the keys.
+Pick a box in any picture, and then its number in the tally, in ink, pencil or chalk. Inking a number rubs it out of the other boxes' notes. The crane replays as far as your numbers go, and a strip shows the bay before each turn. Chalk is for dry runs, whose jams aren't counted. Hints explain the next deduction. There are four ships, of 9 to 20 boxes, with 9,999 jobs each. A job's address can be sent to a friend, and your work is kept in the browser. "How to play" has a worked turn, a dry run and the keys.
 
 It's written in Stet, whose pages are experimental. It has only been tried in Chromium.
 
@@ -26,7 +26,8 @@ These are proved, for any call that returns. The files are in site/src/rules.
 - **A label is never changed** (sheet.stet). Across labels, ink and chalk, a box has one number at most, and a number one box (run.stet).
 - **Chalking and wiping change no label, ink or pencil note.** Chalk goes on just where the box and the number have no label or ink. Ink replaces only the chalk on its box or its number, and inking in turns each chalked number to ink on the same box (sheet.stet).
 - **A dry run moves the boxes, and stops, as the same numbers would in ink.** It changes no bay that the ink alone reaches, and if the ink jams, that's the jam that the page is given. Whether the ink has jammed or finished doesn't depend on chalk (run.stet). That the page counts jams and solves a job by the ink alone is only tested.
-- **A box keeps its pencil notes.** Writing a number changes no notes, and pencilling or rubbing out changes only that box's. Rubbing out ink or chalk leaves the notes under it (sheet.stet).
+- **Inking a number rubs it out of every other box's notes, and changes no other note.** The box keeps its own, and a number that's refused, or that the box already has in ink, changes nothing. Inking in takes from each box just its notes of the numbers that were chalked on other boxes (sheet.stet). That each way of inking on the page does this, and that one Undo brings the notes back, is only tested.
+- **Pencilling or rubbing out changes only that box's notes.** Rubbing out ink or chalk leaves the notes under it (sheet.stet).
 - **A sheet is rebuilt from its saved marks just as it was.** If they can be read but some make no sense, each box gets back those that the player could have made, and no others. So saved chalk never takes the place of a label or ink (sheet.stet). No two jobs are saved under one name (job.stet).
 - **Marking a job changes no other job's record,** or its damaged text, and a solved job's counts never change. When a save is taken apart into its jobs, each gets what its own part says, and a part that can't be read is kept (saves.stet). Finding the parts, writing them back, and the shortcut that reads a sound save whole are only tested.
 - **A hint never names a wrong number,** or calls a right one wrong. It lists every other box that fits the turn, and each of those does jam by the turn that it gives (hint.stet).
@@ -44,7 +45,7 @@ The proofs say nothing of the state or the views outside site/src/rules. These a
 - The dealer always comes up with a puzzle, and it's the one that was released. The scripts in test/ deal all 39,996 jobs, as native code, and the page tests compare a few on each ship with what the browser deals. A second crane, which shares no code with the first, searches every order of some jobs on each ship.
 - The page hands the rules the right sheet and puzzle, and uses what they return (game.stet, crane.stet).
 - All that's drawn or said: the strip and its marks for chalk, the crane's movements, and the words of the reports, the hints and the help. That includes a moved box showing its letter and its pencil notes in every view. drawings.tests plays a job on each ship, and reads every frame back against a plain crane.
-- Writing to the browser's storage and reading it back, Undo, two tabs at once, the keys and typed numbers, the notices, the address, when a jam, a hint or a dry run is counted, when "Ink it in" is available, and fitting a small screen. chalk_model.tests plays at random in ink and chalk, beside a plain model.
+- Writing to the browser's storage and reading it back, Undo, two tabs at once, the keys and typed numbers, the notices, the address, when a jam, a hint or a dry run is counted, when "Ink it in" is available, and fitting a small screen. chalk_model.tests plays at random in ink, chalk and pencil, beside a plain model.
 
 ## Chalk
 
