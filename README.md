@@ -14,38 +14,40 @@ It's written in Stet, whose pages are experimental. It has only been tried in Ch
 
 ## The rules that it keeps
 
-These are proved, for any call that returns. The files are in site/src/rules.
+The rules in this first list are proved of the code in site/src/rules, unless it crashes or never finishes. The page that calls that code and shows its answers is only tested, as the last list says.
 
 - **A blocker goes to the shortest other stack, and a tie goes left.** A turn moves the boxes that are on top of its own box, takes that one away, and changes nothing else (bay.stet).
 - **No box is lost or doubled.** Wherever a replay stops, each box has either left once or is still aboard (replay.stet).
-- **The replay matches the log.** It takes the boxes in the order that they're numbered, each with as many blockers as the log says. It stops only at a number that's missing or contradicts a clue (replay.stet). That's the replay that the page is given to draw (progress.stet).
-- **The lifts that are given to the animation and the strip are the turn's own.** Each takes the top box and puts it where the rule says, and the last leaves the bay that the replay goes on from (lifts.stet). A step of the animation skips no lift and begins none partway, and it goes back when a turn that it has begun is changed (playhead.stet). When the steps are taken is only tested.
+- **The replay matches the log.** It takes the boxes in the order that they're numbered, each with as many blockers as the log says. It stops early only at a number that's missing or contradicts a clue (replay.stet, progress.stet).
+- **The animation and the strip are given the same moves as the replay makes** (lifts.stet). A step of the animation skips no lift, and begins none partway. If you change a turn that the crane has begun, it goes back to that turn (playhead.stet).
 - **A puzzle has one answer.** No other order fits its log and its labels (puzzle.stet, deduce.stet).
 - **A job is finished when its numbers are the original ones, and only then.** A player who has made no mistake never has a jam (progress.stet).
-- **Every jam is reported, for its true reason.** A box that doesn't tally is aboard, under a count that isn't the log's. At a dead end, no box fits. When an earlier number is blamed, one is wrong (progress.stet).
+- **When the crane jams, the reason is true.** Either the box has the wrong count of boxes on top, or no box fits the turn. When an earlier number is blamed, one is wrong (progress.stet).
 - **A label is never changed** (sheet.stet). Across labels, ink and chalk, a box has one number at most, and a number one box (run.stet).
-- **Chalking and wiping change no label, ink or pencil note.** Chalk goes on just where the box and the number have no label or ink. Ink replaces only the chalk on its box or its number, and inking in turns each chalked number to ink on the same box (sheet.stet).
-- **A dry run moves the boxes, and stops, as the same numbers would in ink.** It changes no bay that the ink alone reaches, and if the ink jams, that's the jam that the page is given. Whether the ink has jammed or finished doesn't depend on chalk (run.stet). That the page counts jams and solves a job by the ink alone is only tested.
-- **Inking a number rubs it out of every other box's notes, and changes no other note.** The box keeps its own, and a number that's refused, or that the box already has in ink, changes nothing. Inking in takes from each box just its notes of the numbers that were chalked on other boxes (sheet.stet). That each way of inking on the page does this, and that one Undo brings the notes back, is only tested.
-- **Pencilling or rubbing out changes only that box's notes.** Rubbing out ink or chalk leaves the notes under it (sheet.stet).
-- **A sheet is rebuilt from its saved marks just as it was.** If they can be read but some make no sense, each box gets back those that the player could have made, and no others. So saved chalk never takes the place of a label or ink (sheet.stet). No two jobs are saved under one name (job.stet).
-- **Marking a job changes no other job's record,** or its damaged text, and a solved job's counts never change. When a save is taken apart into its jobs, each gets what its own part says, and a part that can't be read is kept (saves.stet). Finding the parts, writing them back, and the shortcut that reads a sound save whole are only tested.
+- **Chalking and wiping change no label, ink or pencil note.** Chalk goes on just where the box and the number have no label or ink. Ink replaces only the chalk on its box or its number, and "Ink it in" turns each chalked number to ink on the same box (sheet.stet).
+- **A dry run moves the boxes, and stops, as the same numbers would in ink.** Chalk only takes the crane on from where the ink leaves it, and never hides a jam in the ink (run.stet).
+- **Inking a number rubs it out of every other box's notes, and changes no other note.** A number that's refused, or that the box already has in ink, changes nothing. "Ink it in" takes from each box just its notes of the numbers that were chalked on other boxes (sheet.stet).
+- **Pencilling or rubbing out on one box changes no other box's marks.** Either takes off that box's ink or chalk, and uncovers its notes (sheet.stet).
+- **If a sheet's saved marks are read back intact, it reopens just as it was.** Any that the player couldn't have made are left out, so saved chalk never takes the place of a label or ink (sheet.stet). No two jobs are saved under one name (job.stet).
+- **Marking a job changes no other job's work,** and a solved job's counts never change (saves.stet).
+- **Damage to one job's saved work costs no other job.** Only one case of this is proved: the save is still valid JSON, but something in it can't be read. Then each job gets what its own part says, and a part that can't be read is kept (saves.stet).
 - **A hint never names a wrong number,** or calls a right one wrong. It lists every other box that fits the turn, and each of those does jam by the turn that it gives (hint.stet).
 
 These are checked on every deal, and it's proved that no puzzle can be made without them (puzzle.stet).
 
 - Every container leaves exactly once, and the bay ends empty.
 - More than half of the labels are missing, and the rest are true.
-- The whole order can be deduced a turn at a time, since each wrong choice jams within the ship's own number of turns (deduce.stet, deal.stet).
+- The whole order can be deduced a turn at a time. A wrong choice jams within one more turn on the barge, two on the coaster, three on the freighter and four on the leviathan (deduce.stet, deal.stet).
 
-`stet prove` lists one assumption, that `is_settled`, the search behind that last check, returns. It's proved to do so unless it runs out of stack, and it only recurses once for each turn that it looks ahead.
+`stet prove` lists one assumption: that `is_settled`, the search behind that last check, finishes. It's proved to do so unless it runs out of stack, and it only recurses once for each turn that it looks ahead.
 
-The proofs say nothing of the state or the views outside site/src/rules. These are only tested.
+These are only tested.
 
 - The dealer always comes up with a puzzle, and it's the one that was released. The scripts in test/ deal all 39,996 jobs, as native code, and the page tests compare a few on each ship with what the browser deals. A second crane, which shares no code with the first, searches every order of some jobs on each ship.
-- The page hands the rules the right sheet and puzzle, and uses what they return (game.stet, crane.stet).
-- All that's drawn or said: the strip and its marks for chalk, the crane's movements, and the words of the reports, the hints and the help. That includes a moved box showing its letter and its pencil notes in every view. drawings.tests plays a job on each ship, and reads every frame back against a plain crane.
-- Writing to the browser's storage and reading it back, Undo, two tabs at once, the keys and typed numbers, the notices, the address, when a jam, a hint or a dry run is counted, when "Ink it in" is available, and fitting a small screen. chalk_model.tests plays at random in ink, chalk and pencil, beside a plain model.
+- Each control applies the right rule to the right sheet, and the page uses the answer (game.stet, crane.stet). That includes every way of inking rubbing out notes, and only ink counting a jam or solving a job.
+- All that's drawn or said: the strip and its marks for chalk, the crane's movements and their timing, and the words of the reports, the hints and the help. That includes a moved box showing its letter and its pencil notes in every view. drawings.tests plays a job on each ship, and reads every frame back against a plain crane.
+- Writing a save, reading an undamaged one, and rescuing jobs from one that's cut short or is no longer valid JSON. Damage that can still be read, such as a changed digit or a misspelled field, isn't noticed.
+- Undo, and its bringing notes back, two tabs at once, the keys and typed numbers, the notices, the address, when a jam, a hint or a dry run is counted, when "Ink it in" is available, and fitting a small screen. chalk_model.tests plays at random in ink, chalk and pencil, beside a plain model.
 
 ## Chalk
 
