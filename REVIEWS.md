@@ -40,3 +40,43 @@ All of it was on the built site, in Chromium, with real key, mouse and touch eve
 - Odd addresses, 150 leviathan jobs (the slowest opened in 0.4 seconds), and windows from 320 to 1366 wide.
 
 Other browsers weren't tried, and nor was a tab with an older release, whose limit the ticket accepts.
+
+## 2027-01-09, at 2f857b7
+
+This review looked where the one above didn't, and found two more bugs. The code hasn't changed since that one, so its two are still open.
+
+### Bugs
+
+**1. Closing the help with a double click inks the picked box, and can count a jam.**
+
+- Input: in a window of 1366 by 768, open a fresh barge 1. Type b, 1, f, 3, c, 5, and then a, to pick A. Open "How to play", scroll to its end, and double-click the middle of "To the crane".
+- Right answer: the help closes, and that's all, as with a single click. The player gave no box a number, so the tally stays `BHFJC....`, with no jam.
+- What it did: it inked A as 6, though the box under the pointer was G, in the strip. The tally was `BHFJCA...`, and a jam was counted. Undo doesn't take a jam back, so the job's clean tally is gone.
+- It did the same at 1366 by 650 and 1440 by 900. It didn't at 1920 by 1080, or with a double tap at two phone sizes, where the second press met no box.
+- It also happens when the help is closed from outside. On a fresh barge 1 at 1366 by 768, click A, open the help, and double-click where the plan's C shows behind it. The tally is `AH.J.....`, with a jam. If A had 9 in ink, that's lost to the 1.
+
+**2. On a short phone screen, the replay's controls hide the certificate's stamp.** This one is small.
+
+- Input: at 375 by 553, which is about what a browser's bars leave of a 375 by 667 phone, solve barge 1 as `BHFJCGAED`, with no jams or hints.
+- Right answer: the stamp can be read, as it can at 375 by 667. It's the only place where the page says "Clean tally", which the help sets as the goal.
+- What it did: the controls covered both words, and left only the stamp's edge. The same happened at 320 by 568. At that size, the stamp "Tally agreed" also pushes "On to job 2" partly out of the harbor, which cuts it off.
+
+### For the owner to decide
+
+- **With the pencil in hand, should Enter, a double click and the radio's button write ink?** They do, and neither README.md nor the help says so. On a fresh barge 1, click "Pencil" and double-click A. It's inked as 1, and a jam is counted. Typing a full stop, a, 1, Enter does that too, though on a coaster the same keys only pencil a 1.
+- **Should each press of "Forward a turn" count?** On barge 1, type b, 1, f, 3, c, 5, and step back to "0 of 9 ashore". Three quick presses, by button or key, end at "1 of 9 ashore". With reduced motion they end at 3, and every press of "Back a turn" counts.
+- **Should Enter go by the picked box?** It goes by the focused one, and the two can differ. On a fresh barge 1, type b, 1, click Undo, and press Enter. B is still picked, but nothing is written or said. Or type a, !, Enter, and the pick jumps from the hint's B back to A.
+- **Must the site be at the top of its host?** As released, /index.html says "There's nothing at this address", and served from a folder, the page is blank. README.md doesn't say so.
+
+### What was tried
+
+All of it was on the site that `stet release` writes, in Chromium, with real key, mouse and touch events.
+
+- The words, beside a separate model, over 40 jobs on all four ships, including each ship's last. All agreed: 341 hints with their rivals and turns, 1,020 of the radio's reports, 986 frames' captions and outlines, and the harbor after 203 steps back amid numbering and replaying. No job needed more looking ahead than the help says.
+- Double clicks and taps on controls that then vanish, and on boxes while the crane moves. Enter and Space held on "Hint" and on the tally. Keys after the focused button is disabled, and Back and Forward with a digit waiting.
+- Caps Lock, the number pad, and keys as French, German and Russian keyboards send them.
+- Blocked storage, storage cleared during a job, a frozen tab, a tab brought back by Back, and two tabs taking turns on different jobs. None lost a mark that it should have kept, and blocked storage was reported.
+- Saves and open tabs from the two releases before this one, as development builds. Their saves open with every note. README.md says that a tab from before chalk drops the chalk, but here it saved nothing, and said that it couldn't.
+- Pictures of forced colors, crowded notes, a phone on its side, and the certificate in windows from 320 to 960 wide.
+
+Other browsers and a real screen reader weren't tried.
