@@ -1,5 +1,5 @@
 // A click acts on what it was aimed at, however the page moves.
-import test_tabs { BrowserTab, css }
+import test_tabs { BrowserTab, css, wait }
 
 import ./playing { box_in, in_hand, open_still_tab, picked, press_all, radio, saved_count, tally }
 
@@ -36,4 +36,85 @@ test "so do clicks on Hint, Pencil and a box, in a narrow window" {
   press_all(tab, "c 1")
   click_still(tab, target)
   expect (tally(tab), saved_count(tab, "coaster-3", "hints"), in_hand(tab), picked(tab)) == expected
+}
+
+// Presses the place where the target is now, whatever comes to be there, and even if it's disabled.
+// The page mustn't have scrolled.
+fn press_at(tab: BrowserTab, target: Str, by_finger: Bool) {
+  place = tab.bounding_box(target)
+  (x, y) = (place.x + place.width / 2.0, place.y + place.height / 2.0)
+  if by_finger {
+    tab.finger_down(css("body"), x, y)
+    tab.finger_up()
+  } else {
+    tab.point_at(css("body"), x, y)
+    tab.pointer_down()
+    tab.pointer_up()
+  }
+}
+
+// What the page shows and has saved, once the target has been pressed after these keys.
+fn outcome(tab: BrowserTab, keys: Str, target: Str, by_finger: Bool) -> (Text, Text?) {
+  tab.store(:local, "crane-drivers-tally", none)
+  tab.visit(coaster)
+  press_all(tab, keys)
+  wait(100ms)
+  press_at(tab, target, by_finger)
+  wait(100ms)
+  (tab.screen(), tab.stored(:local, "crane-drivers-tally"))
+}
+
+// Undo and Rub out aren't here, since they drop the digit, as typing.tests says.
+const tools: List<Text> = ["Pencil", "Redo", "Clear the sheet", "Wipe chalk", "Ink it in", "Hint"]
+
+test "with a digit waiting, any click or tap does what it would have done after Enter" {
+  set_time_limit(120s)
+  others = ["#radio .primary", "#report", "#number-5", ".transport button:first-child"].map(
+    part => css(part)
+  ) + [box_in("#plan", "F"), box_in("#aboard", "F"), "How to play"]
+
+  // The sheet's first mark moves all that's below the radio, and wakes buttons that were disabled.
+  (width, keys, targets) = each((500, ", c 1", tools), (800, "c 1", others))
+  by_finger = each(false, true)
+  tab = open_still_tab(coaster)
+  tab.resize(width, 1400)
+  expect targets.filter(target => {
+    outcome(tab, keys, target, by_finger) != outcome(tab, "{keys} enter", target, by_finger)
+  }) == []
+}
+
+test "a click or a tap picks its box, even if the waiting digit takes that box out of the picture" {
+  set_time_limit(120s)
+  by_finger = each(false, true)
+  tab = open_still_tab(coaster)
+  tab.resize(1366, 900)
+
+  // The digit sends the crane back from turn 5 to the start.
+  for (drawing, letter) in [("#truck", "D"), ("#aboard", "G"), ("#frame-4", "F")] {
+    _ = outcome(tab, "c 1 m 3 k 1", box_in(drawing, letter), by_finger)
+    expect (drawing, tally(tab), picked(tab)) == (drawing, "KLMD...HB..E", letter)
+  }
+}
+
+test "a click on the truck picks the box that was there, and not one that the digit puts there" {
+  tab = open_still_tab("/?ship=leviathan&job=4")
+  press_all(tab, "! ! ! a 2")
+  wait(100ms)
+  click_still(tab, box_in("#truck", "C"))
+  expect (tally(tab), picked(tab)) == ("VAMTC.LDNQ..HG....P.", "C")
+}
+
+test "the right button writes a waiting digit too" {
+  tab = open_still_tab(coaster)
+  press_all(tab, "c 1")
+  tab.right_click(css("#report"))
+  expect tally(tab) == "CL.D...HB..E"
+}
+
+test "the radio's button numbers no box that it didn't name when it was clicked" {
+  tab = open_still_tab(coaster)
+
+  // The digit rubs out the number that jammed the crane, which wakes the button.
+  _ = outcome(tab, "k 1 enter 1", "Jammed", each(false, true))
+  expect (tally(tab), saved_count(tab, "coaster-3", "jams")) == (".L.D...HB..E", 1)
 }
