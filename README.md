@@ -84,6 +84,17 @@ This is how it works.
 - The notes go in the same step as the number, for Undo and Redo. They don't come back when the number is rubbed out or moved.
 - A number that another box has in ink or chalk can still be pencilled. That note stays, across a reload too, until the number is next given to another box. Opening a save rubs out no such note.
 
+## Clicks and the next number
+
+These must always hold.
+
+- A click acts on what it was aimed at.
+
+This is how it works.
+
+- A click or a tap writes a waiting digit as it ends, and then acts on what was under it, wherever the digit has moved that. A press that scrolls the page leaves the digit waiting.
+- If the digit gives a disabled button something to do, as it may "Ink it in", that click presses it. The radio's button is the exception, since it hadn't yet named a box.
+
 ## What the brief left open
 
 - The crane follows only written numbers, and waits at a missing one even where one box alone fits.
@@ -115,6 +126,6 @@ This is how it works.
 
 ## The code
 
-site/src/rules has no state or views. game.stet, crane.stet, keyboard.stet and logbook.stet hold the state, and site/src/views draws it.
+site/src/rules has no state or views. game.stet, crane.stet, keyboard.stet, pointer.stet and logbook.stet hold the state, and site/src/views draws it.
 
 It uses Stet's look, icons, dialog, tooltips, shortcuts and undo. It leaves out extra/data_table, since the tally is a row of keys with nothing to sort or filter, the tabs widget, since the ships are links to addresses, and toasts, since they stack up and are fixed to the window, where the tally can scroll under them.

@@ -40,3 +40,6 @@ main :global(#strip) { grid-area: strip }
   .ship-barge { grid-template-rows: minmax(160px, 1fr) auto auto auto auto 290px; row-gap: 6px }
   .ship-barge::before { content: ""; grid-area: scene / scene / tools / tools; height: calc(100dvh - 102px) }
 }
+
+/* A disabled button would swallow the click that's to write a waiting digit. */
+.typing :global(button:disabled) { pointer-events: none }

@@ -5,6 +5,7 @@ import ./crane
 import ./game { game }
 import ./keyboard { keyboard }
 import ./logbook
+import ./pointer { pointer }
 import ./rules/job { Job }
 import ./views/help { Help }
 import ./views/masthead { Masthead, address_of }
@@ -38,11 +39,12 @@ view Desk(job: Job) {
   live play = game(job)
   live gantry = crane.crane(@play.replay, not @play.sheet.is_blank())
   live keys = keyboard(@play, @gantry)
+  live clicks = pointer(@keys)
 
   <div
+    class.typing={@keys.prompt is not none}
     on.keydown={@keys.press(event)}
     on.keyup={@keys.release(event)}
-    on.pointerdown={@keys.finish_number()}
   >
     <Masthead job={job} on.help={@is_helping = true}/>
     <main class="ship-{job.ship.name}">

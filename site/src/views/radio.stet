@@ -38,7 +38,12 @@ pub view Radio(play: game) {
 }
 
 view NextNumber(play: game) {
-  <button class="primary" disabled={play.next_to_unload is none} on.click={play.unload_picked()}>
+  <button
+    id="next-number"
+    class="primary"
+    disabled={play.next_to_unload is none}
+    on.click={play.unload_picked()}
+  >
     if play.next_to_unload is some(box) {
       "Make {letter(box)} number {play.replay.turns() + 1}"
     } else if play.standing.is_jam() {

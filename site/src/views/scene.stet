@@ -35,7 +35,9 @@ pub view Scene(play: game, gantry: crane) {
         opacity={min(4.0 - 4.0 * @pose.truck_away, 1.0)}
       >
         <Truck/>
-        if @pose.on_truck is some(box) { <Container play={play} box={box} x={0.0} y={0.0}/> }
+
+        // A click is on the box that was here, even if the digit that it writes brings another.
+        if @pose.on_truck is some(box) { <Container key={box} play={play} box={box} x={0.0} y={0.0}/> }
       </g>
       <g id="aboard"><Stacks play={play} bay={@pose.bay}/></g>
       if @pose.lifted is some((box, point)) {

@@ -46,13 +46,13 @@ pub view Tools(play: game, keys: keyboard) {
   </div>
 }
 
-// While a digit is waiting, this only drops it. The page mustn't hear the start of the press, or it
-// would write the digit first.
+// While a digit is waiting, this only drops it. The page mustn't hear Space go down, or it would
+// write the digit first.
 view TakeBack(keys: keyboard, label: Str, can_act: Bool, children: view(), on.act) {
   <Tool
+    class="drops-digit"
     label={label}
     disabled={not can_act and keys.prompt is none}
-    on.pointerdown={event.stop_propagation()}
     on.keydown={if event.key == " " { event.stop_propagation() }}
     on.click={if not keys.drop_digit() { on.act() }}
   >
