@@ -88,12 +88,13 @@ This is how it works.
 
 These must always hold.
 
-- A click acts on what it was aimed at.
+- A click acts on what it was aimed at, and a double click marks no box but the one that took both clicks.
 
 This is how it works.
 
 - A click or a tap writes a waiting digit as it ends, and then acts on what was under it, wherever the digit has moved that. A press that scrolls the page leaves the digit waiting.
 - If the digit gives a disabled button something to do, as it may "Ink it in", that click presses it. The radio's button is the exception, since it hadn't yet named a box.
+- If the first half of a double click closes the help, or puts another control under the pointer, the second half does nothing.
 
 ## What the brief left open
 

@@ -39,7 +39,7 @@ view Desk(job: Job) {
   live play = game(job)
   live gantry = crane.crane(@play.replay, not @play.sheet.is_blank())
   live keys = keyboard(@play, @gantry)
-  live clicks = pointer(@keys)
+  live clicks = pointer(@play, @keys)
 
   <div
     class.typing={@keys.prompt is not none}

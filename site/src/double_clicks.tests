@@ -95,3 +95,13 @@ test "a double click that begins on the certificate marks nothing in the next jo
   tab.double_click("On to job 2")
   expect tab.texts(css("#job")) == ["Job 2"] and tab.is_disabled("Undo")
 }
+
+test "a double click marks nothing in a job that has been left" {
+  tab = open_still_tab("/?ship=barge&job=2")
+  blank = tally(tab)
+  tab.click("Previous job")
+  tab.double_click(box_in("#plan", "B"))
+  expect tally(tab) == "BH.J....."
+  tab.click("Next job")
+  expect tally(tab) == blank and tab.is_disabled("Clear the sheet")
+}

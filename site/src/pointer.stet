@@ -1,9 +1,26 @@
-// What a click does before the control that it's on hears of it.
+// Playing by mouse or finger, on a page that may move between one half of a press and the other.
 import browser
 
+import ./game { game }
 import ./keyboard { keyboard }
+import ./rules/bay { BoxId }
 
-pub helper pointer(keys: keyboard) {
+pub helper pointer(play: game, keys: keyboard) {
+  // The boxes that the last two presses were on.
+  var pressed: (BoxId?, BoxId?) = (none, none)
+
+  // The browser reports a double click wherever its second click lands, even if the first was on
+  // something that has since closed or moved.
+  task number_by_double_click {
+    document.on_pointerdown(press => @pressed = (@pressed.1, box_under(press)))
+    document.on_dblclick(_ => {
+      if @pressed.0 is some(box) and @pressed.1 == box {
+        play.pick(box)
+        play.unload_picked()
+      }
+    })
+  }
+
   // Writing a digit can move the page, so that waits until the browser has chosen what was clicked.
   // A mouse's other buttons make no click.
   task end_typed_numbers {
@@ -29,6 +46,10 @@ pub helper pointer(keys: keyboard) {
     await next_draw()
     await button.click()
   }
+}
+
+fn box_under(press: MouseEvent) -> BoxId? {
+  press.target_element?.closest(".box")?.get_attribute("data-box")?.to_int()
 }
 
 // The radio's button is left out, since it would number a box that it hadn't yet named.

@@ -35,6 +35,7 @@ pub view Stacks(play: game, bay: Bay, takes_focus: Bool = false) {
 }
 
 // keyboard.stet acts on Enter and Space, since it first has to end any number that's being typed.
+// pointer.stet acts on a double click, since that has to know where both clicks were.
 pub view Container(play: game, box: BoxId, x: F64, y: F64, takes_focus: Bool = false) {
   <g
     id={if takes_focus { "box-{box}" }}
@@ -46,7 +47,6 @@ pub view Container(play: game, box: BoxId, x: F64, y: F64, takes_focus: Bool = f
     aria-label={describe_box(play.sheet, box)}
     aria-pressed={play.picked == box}
     on.click={play.pick(box)}
-    on.dblclick={play.unload_picked()}
     on.keydown.space={event.prevent_default()}
   >
     <Paintwork box={box}/>
