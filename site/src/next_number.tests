@@ -1,0 +1,31 @@
+// Enter, a double click and the radio's button give a box the next number, with the tool in hand.
+import test_tabs { BrowserTab, css, open_tab }
+
+import ./playing { box_in, open_begun_coaster, pick, press_all, saved_count, tally }
+
+with test_tabs
+
+fn notes_on_a_and_b(tab: BrowserTab) -> List<Text> {
+  ["A", "B"].map(letter => tab.texts(css("#plan [aria-label^='Box {letter}'] .notes")).join(""))
+}
+
+test "with the pencil in hand they pencil the next number, and never take it off" {
+  tab = open_tab("/")
+  tab.click("Pencil")
+  tab.double_click(box_in("#plan", "A"))
+  expect (tally(tab), notes_on_a_and_b(tab)) == (".H.J.....", ["1", ""])
+  press_all(tab, "a enter")
+  expect (tally(tab), notes_on_a_and_b(tab)) == (".H.J.....", ["1", ""])
+  pick(tab, "B")
+  tab.click("Pencil 1 on B")
+  expect (tally(tab), notes_on_a_and_b(tab)) == (".H.J.....", ["1", "1"])
+  expect tab.is_disabled("Pencil 1 on B") and saved_count(tab, "barge-1", "jams") == 0
+  tab.click("Undo")
+  expect notes_on_a_and_b(tab) == ["1", ""] and tab.is_enabled("Pencil 1 on B")
+}
+
+test "the number that's pencilled is the one at which a dry run has stopped" {
+  tab = open_begun_coaster()
+  press_all(tab, ", f 5 . j enter")
+  expect (tab.name_of(box_in("#plan", "J")), tally(tab)) == ("Box J, maybe 6", "CLMDf..HB..E")
+}
