@@ -1,9 +1,9 @@
 // Plays barge 1 at random, beside a plain model that's written from the rules for chalk and
 // for notes.
 import random
-import test_tabs { css }
+import test_tabs { BrowserTab, css }
 
-import ./playing { open_still_tab, press_all, radio, saved_count, tally }
+import ./playing { box_in, open_still_tab, press_all, radio, saved_count, tally }
 
 with test_tabs
 
@@ -82,6 +82,17 @@ fn Model.pencil(edit self, box: u8, turn: Int) {
   if not was_showing { @notes.push((box, turn)) }
 }
 
+// This takes no mark off but by putting the next number on, and marks no box that's ashore.
+fn Model.give_next_number(edit self, box: u8, tool: Str) {
+  (turn, _) = outcome(@marks)
+  if turn == 9 or @marks[..turn].upper_ascii().has(box) { return }
+  if tool == "Pencil" {
+    if @marks.upper_ascii().has(box) or not @notes.has((box, turn)) { @pencil(box, turn) }
+  } else if @marks[turn] != if tool == "Chalk" { box + 32 } else { box } {
+    @write(box, turn, tool == "Chalk")
+  }
+}
+
 fn Model.ink_in(edit self) {
   chalked = @marks
   @change(chalked.upper_ascii())
@@ -98,6 +109,21 @@ fn Model.saved_notes(self) -> Text {
   })
 
   "\"notes\":[{lists.join(",")}]"
+}
+
+fn expect_as_modelled(tab: BrowserTab, model: Model) {
+  expect tally(tab).bytes == model.marks
+  ((turns, is_jam), (ink_turns, is_ink_jam)) =
+    (outcome(model.marks), outcome(without_chalk(model.marks)))
+  expect tab.count(css("#strip .bay")) == min(turns + 1, 9)
+  expect tab.count(css("#strip .chalk-mark")) == min(turns, 8) - min(ink_turns, 8)
+  report = radio(tab)
+  expect report.starts_with("Jammed on turn {turns + 1}.") == is_ink_jam
+  expect report.starts_with("The dry run jams on turn {turns + 1}.") == (is_jam and not is_ink_jam)
+  expect ["jams", "dry_runs"].map(name => saved_count(tab, "barge-1", name))
+    == [model.jams, model.dry_runs]
+  expect (tab.count(css(".tick")) == 1) == model.is_solved
+  expect (tab.stored(:local, "crane-drivers-tally") else "").contains(model.saved_notes())
 }
 
 test "in any order, ink, chalk, pencil, wiping, inking in and Undo do what a plain model does" {
@@ -138,18 +164,36 @@ test "in any order, ink, chalk, pencil, wiping, inking in and Undo do what a pla
       }
     }
 
-    expect tally(tab).bytes == model.marks
-    ((turns, is_jam), (ink_turns, is_ink_jam)) =
-      (outcome(model.marks), outcome(without_chalk(model.marks)))
-    expect tab.count(css("#strip .bay")) == min(turns + 1, 9)
-    expect tab.count(css("#strip .chalk-mark")) == min(turns, 8) - min(ink_turns, 8)
-    report = radio(tab)
-    expect report.starts_with("Jammed on turn {turns + 1}.") == is_ink_jam
-    expect report.starts_with("The dry run jams on turn {turns + 1}.")
-      == (is_jam and not is_ink_jam)
-    expect ["jams", "dry_runs"].map(name => saved_count(tab, "barge-1", name))
-      == [model.jams, model.dry_runs]
-    expect (tab.count(css(".tick")) == 1) == model.is_solved
-    expect (tab.stored(:local, "crane-drivers-tally") else "").contains(model.saved_notes())
+    expect_as_modelled(tab, model)
+  }
+}
+
+test "with any tool, Enter, a double click and the radio's button do what the plain model does" {
+  set_time_limit(120s)
+  var rng = random.new(each(1, 2, 3)), model = Model { notes: [('A', 0)] }
+  tab = open_still_tab("/")
+  press_all(tab, ". a 1")
+  for _ in 0..40 {
+    tool = ["Ink", "Chalk", "Pencil", "Pencil"][rng.below(4)]
+    tab.click(tool)
+
+    // Half of the boxes are the right one, so that the crane gets somewhere.
+    box = answer[if rng.below(2) == 0 { rng.below(9) } else { min(outcome(model.marks).0, 8) }]
+    tab.press("{Char(box + 32)}")
+    match rng.below(3) {
+      0 => tab.press("enter")
+      1 => tab.double_click(box_in("#plan", "{Char(box)}"))
+      else => if tab.count(css("#next-number:enabled")) == 1 { tab.click(css("#next-number")) }
+    }
+
+    model.give_next_number(box, tool)
+    expect_as_modelled(tab, model)
+
+    // Most jams are taken back, or the game would stay at its first.
+    if outcome(model.marks).1 and rng.below(3) > 0 and model.earlier.pop() is some((marks, notes)) {
+      tab.press("ctrl+z")
+      model.marks = marks
+      model.notes = notes
+    }
   }
 }

@@ -114,3 +114,20 @@ pub proof fn mismatch_is_a_miscount(puzzle: Puzzle, sheet: Sheet) {
     prove replay.order.count_of(box) == 0
   }
 }
+
+// Pencilling takes a box's ink off, and that never jams a crane that wasn't jammed.
+pub proof fn pencilling_never_jams(puzzle: Puzzle, sheet: Sheet, box: BoxId, turn: Int) {
+  require sheet.labels == puzzle.clues.labels
+  claim if Progress.of(puzzle, sheet.numbering) returns before
+      and pencilled(sheet, box, turn) returns marked
+      and Progress.of(puzzle, marked.numbering) returns after {
+    before.standing.is_jam() or not after.standing.is_jam()
+  }
+
+  if Progress.of(puzzle, sheet.numbering) returns before
+      and pencilled(sheet, box, turn) returns marked
+      and Progress.of(puzzle, marked.numbering) returns after {
+    prove every at, left in marked.numbering { left is none or sheet.numbering[at] == left }
+    goes_as_far(puzzle.clues, sheet.numbering, before.replay, after.replay, after.replay.turns())
+  }
+}

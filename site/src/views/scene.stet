@@ -37,7 +37,9 @@ pub view Scene(play: game, gantry: crane) {
         <Truck/>
 
         // A click is on the box that was here, even if the digit that it writes brings another.
-        if @pose.on_truck is some(box) { <Container key={box} play={play} box={box} x={0.0} y={0.0}/> }
+        if @pose.on_truck is some(box) {
+          <Container key={box} play={play} box={box} x={0.0} y={0.0}/>
+        }
       </g>
       <g id="aboard"><Stacks play={play} bay={@pose.bay}/></g>
       if @pose.lifted is some((box, point)) {

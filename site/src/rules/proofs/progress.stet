@@ -23,3 +23,26 @@ pub proof fn box_has_one_number(puzzle: Puzzle, sheet: Sheet, turn: Int, box: Bo
     if other != turn { count_of_repeated(order, min(other, turn), max(other, turn)) }
   }
 }
+
+// The replay of a numbering passes through the bays of any that takes some of its first boxes.
+proof fn goes_as_far(clues: Clues, numbering: Numbering, whole: Replay, start: Replay, turns: Int) {
+  require whole.follows(clues) and start.follows(clues) and 0 <= turns <= start.turns()
+  require numbering.size == clues.log.size
+  require every turn, box in whole.order { numbering[turn] == box }
+  require every turn, box in start.order { numbering[turn] == box }
+  require if numbering.get(whole.turns()) is some(some(next))
+      and clues.step(whole.last_bay(), whole.turns(), next) returns after {
+    after is none
+  }
+
+  claim turns <= whole.turns() and whole.bays[turns] == start.bays[turns]
+  decreases turns
+
+  if turns > 0 { goes_as_far(clues, numbering, whole, start, turns - 1) }
+}
+
+// A claim can't call a method that edits.
+fn pencilled(take sheet: Sheet, box: BoxId, turn: Int) -> Sheet {
+  sheet.toggle_note(box, turn)
+  sheet
+}
