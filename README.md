@@ -28,6 +28,7 @@ The rules in this first list are proved of the code in site/src/rules, unless it
 - **A dry run moves the boxes, and stops, as the same numbers would in ink.** Chalk only takes the crane on from where the ink leaves it, and never hides a jam in the ink (run.stet).
 - **Inking a number rubs it out of every other box's notes, and changes no other note.** A number that's refused, or that the box already has in ink, changes nothing. "Ink it in" takes from each box just its notes of the numbers that were chalked on other boxes (sheet.stet).
 - **Pencilling or rubbing out on one box changes no other box's marks.** Either takes off that box's ink or chalk, and uncovers its notes (sheet.stet).
+- **Pencilling never jams the ink,** unless it was jammed already (progress.stet).
 - **If a sheet's saved marks are read back intact, it reopens just as it was.** Any that the player couldn't have made are left out, so saved chalk never takes the place of a label or ink (sheet.stet). No two jobs are saved under one name (job.stet).
 - **Marking a job changes no other job's work,** and a solved job's counts never change (saves.stet).
 - **Damage to one job's saved work costs no other job.** Only one case of this is proved: the save is still valid JSON, but something in it can't be read. Then each job gets what its own part says, and a part that can't be read is kept (saves.stet).
@@ -89,12 +90,15 @@ This is how it works.
 These must always hold.
 
 - A click acts on what it was aimed at, and a double click marks no box but the one that took both clicks.
+- With the pencil in hand, only a hint or "Ink it in" writes new ink, and pencilling never counts a jam.
 
 This is how it works.
 
 - A click or a tap writes a waiting digit as it ends, and then acts on what was under it, wherever the digit has moved that. A press that scrolls the page leaves the digit waiting.
 - If the digit gives a disabled button something to do, as it may "Ink it in", that click presses it. The radio's button is the exception, since it hadn't yet named a box.
 - If the first half of a double click closes the help, or puts another control under the pointer, the second half does nothing.
+- Enter, a double click and the radio's button give a box the next number with the tool in hand, as pressing it in the tally does. But they never take it off, and mark no box that's ashore.
+- With the pencil in hand, the radio's button reads "Pencil 1 on A", and is disabled if that note already shows. Pencilling takes off any ink or chalk that covers the box's notes, as it does from the tally.
 
 ## What the brief left open
 

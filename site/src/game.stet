@@ -46,18 +46,17 @@ pub helper game(chosen: Job) {
   var last_hint: Hint? = none
   pub live hint = if @own_sheet == @sheet { @last_hint } else { none }
 
-  // The picked box, if it could be given the number at which the crane has stopped.
-  pub live next_to_unload: BoxId? = {
-    turn = @replay.turns()
-    if @picked is some(box)
-        and not @replay.order.has(box)
-        and can_take(box, turn)
-        and number_of(box) != turn {
+  // The next number is the one at which the crane has stopped. This is the picked box, if it could
+  // have that from the tool in hand.
+  pub live next_to_number: BoxId? = {
+    if @picked is some(box) and not @replay.order.has(box) and can_take(box, @replay.turns()) {
       box
     } else {
       none
     }
   }
+
+  pub live can_give_next_number = @next_to_number is some(box) and lacks(box, @replay.turns())
 
   pub fn pick(box: BoxId?) { @picked = box }
 
@@ -106,42 +105,37 @@ pub helper game(chosen: Job) {
     var next = newest_sheet()
     if not can_take(box, turn) { return refuse(box, turn) }
     if is_showing(box, turn) != was_showing { return }
-    if @in_hand == :pencil {
-      next.toggle_note(box, turn)
-    } else if was_showing {
-      next.erase(box)
-    } else {
-      number(edit next, box, turn)
+    match @in_hand {
+      :pencil => next.toggle_note(box, turn)
+      :ink | :chalk if was_showing => next.erase(box)
+      :ink => next.write(box, turn)
+      :chalk => next.write_in_chalk(box, turn)
     }
 
     change_to(next)
   }
 
   fn is_showing(box: BoxId, turn: Int) -> Bool {
-    if @in_hand == :pencil {
-      not @sheet.has_number(box) and @sheet.notes[box].has(turn)
-    } else {
-      number_of(box) == turn
+    match @in_hand {
+      :pencil => not @sheet.has_number(box) and @sheet.notes[box].has(turn)
+      :ink => @sheet.turn_of(box) == turn
+      :chalk => @sheet.chalked_turn_of(box) == turn
     }
   }
 
-  // A number goes on in chalk if that's in hand, and otherwise in ink.
-  fn number(edit next: Sheet, box: BoxId, turn: Int) {
-    if @in_hand == :chalk { next.write_in_chalk(box, turn) } else { next.write(box, turn) }
+  // Whether the box is still aboard, and doesn't show this turn's number.
+  fn lacks(box: BoxId, turn: Int) -> Bool {
+    not @replay.order.has(box) and not is_showing(box, turn)
   }
 
-  fn number_of(box: BoxId) -> Int? {
-    if @in_hand == :chalk { @sheet.chalked_turn_of(box) } else { @sheet.turn_of(box) }
-  }
-
-  pub fn unload_picked() {
+  // This is a press of the next number that never takes it off, and marks no box that's ashore,
+  // either as the player saw the sheet or as another tab has left it.
+  pub fn give_next_number() {
     box = @picked else return
     turn = @replay.turns()
-    if @replay.order.has(box) or number_of(box) == turn { return }
-    var next = newest_sheet()
-    if @in_hand == :chalk and not can_take(box, turn) { return refuse(box, turn) }
-    number(edit next, box, turn)
-    change_to(next)
+    if not lacks(box, turn) or @in_hand != :chalk and not can_take(box, turn) { return }
+    logbook.catch_up()
+    if lacks(box, turn) { mark(box, turn) }
   }
 
   pub fn erase() {

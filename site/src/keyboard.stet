@@ -83,7 +83,7 @@ pub helper keyboard(play: game, gantry: crane) {
     } else if key.key == " " and focused_box() is some(box) {
       play.pick(box)
     } else if key.key == "Enter" and focused_box() is some(box) {
-      if play.picked == box { play.unload_picked() } else { play.pick(box) }
+      if play.picked == box { play.give_next_number() } else { play.pick(box) }
     } else if shortcut is some(chosen) {
       run(chosen)
     }

@@ -29,3 +29,29 @@ test "the number that's pencilled is the one at which a dry run has stopped" {
   press_all(tab, ", f 5 . j enter")
   expect (tab.name_of(box_in("#plan", "J")), tally(tab)) == ("Box J, maybe 6", "CLMDf..HB..E")
 }
+
+test "pencilling the next number takes off the ink or chalk that covers it, as the tally does" {
+  tab = open_tab("/")
+  press_all(tab, ". a 1 . {each("9", ", 9")} .")
+  tab.click("Pencil 1 on A")
+  expect (tally(tab), notes_on_a_and_b(tab)) == (".H.J.....", ["1", ""])
+}
+
+test "no box that's ashore is pencilled, even if it's another tab that has sent it, unheard" {
+  tab = open_tab("/")
+  press_all(tab, ". b")
+  saved = `{"records": {"barge-1": {"numbering": [1]}}}`
+  tab.store(:local, "crane-drivers-tally", saved, is_heard: each(true, false))
+  tab.press("enter")
+  expect tally(tab) == "BH.J....." and tab.is_disabled("Pick number 3")
+  expect tab.stored(:local, "crane-drivers-tally") == saved
+}
+
+test "the help says what they do with the pencil" {
+  tab = open_tab("/")
+  tab.click("How to play")
+  expect tab.has_text(
+    css("dialog"),
+    "With the pencil in hand, a double click, Enter or the radio's button pencils the next number.",
+  )
+}

@@ -16,7 +16,7 @@ pub helper pointer(play: game, keys: keyboard) {
     document.on_dblclick(_ => {
       if @pressed.0 is some(box) and @pressed.1 == box {
         play.pick(box)
-        play.unload_picked()
+        play.give_next_number()
       }
     })
   }

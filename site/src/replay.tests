@@ -80,7 +80,6 @@ test "a moved box keeps its notes and its highlight in every frame, and can be p
 test "one button gives the picked box the next number, in ink, and only once" {
   tab = open_tab("/")
   expect tab.is_disabled("Pick number 1")
-  tab.click("Pencil")
   pick(tab, "B")
   tab.click("Make B number 1")
   expect tally(tab) == "BH.J....." and tab.is_disabled("Pick number 3")

@@ -70,6 +70,8 @@ pub view Help(on.close) {
       </li>
       <li>
         "Pencil notes stay with their box, and the crane ignores them. "
+        "With the pencil in hand, a double click, Enter or the radio's button pencils the next number. "
+        "They never take a note off, or mark a box that's ashore. "
         "Inking a number on a box, right or wrong, rubs it out of every other box's notes."
       </li>
       <li>"Finish with no jams and no hints for a " <b>"clean tally"</b> "."</li>

@@ -38,18 +38,22 @@ pub view Radio(play: game) {
 }
 
 view NextNumber(play: game) {
+  number = play.replay.turns() + 1
+
   <button
     id="next-number"
     class="primary"
-    disabled={play.next_to_unload is none}
-    on.click={play.unload_picked()}
+    disabled={not play.can_give_next_number}
+    on.click={play.give_next_number()}
   >
-    if play.next_to_unload is some(box) {
-      "Make {letter(box)} number {play.replay.turns() + 1}"
+    if play.next_to_number is some(box) and play.in_hand == :pencil {
+      "Pencil {number} on {letter(box)}"
+    } else if play.next_to_number is some(box) and play.can_give_next_number {
+      "Make {letter(box)} number {number}"
     } else if play.standing.is_jam() {
       "Jammed"
     } else {
-      "Pick number {play.replay.turns() + 1}"
+      "Pick number {number}"
     }
   </button>
 }
