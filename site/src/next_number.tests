@@ -1,7 +1,7 @@
 // Enter, a double click and the radio's button give a box the next number, with the tool in hand.
-import test_tabs { BrowserTab, css, open_tab }
+import test_tabs { BrowserTab, css, open_tab, wait }
 
-import ./playing { box_in, open_begun_coaster, pick, press_all, saved_count, tally }
+import ./playing { box_in, notice, open_begun_coaster, pick, picked, press_all, saved_count, tally }
 
 with test_tabs
 
@@ -45,6 +45,20 @@ test "no box that's ashore is pencilled, even if it's another tab that has sent 
   tab.press("enter")
   expect tally(tab) == "BH.J....." and tab.is_disabled("Pick number 3")
   expect tab.stored(:local, "crane-drivers-tally") == saved
+}
+
+test "a label refuses Enter and a double click with a notice, as it does a press in the tally" {
+  still_labelled = "Box H still has its label. Pick one that has lost it."
+  tab = open_tab("/")
+  press_all(tab, "h enter")
+  expect notice(tab) == still_labelled
+  wait(6s)
+  expect notice(tab) == ""
+  tab.double_click(box_in("#plan", "H"))
+  expect notice(tab) == still_labelled
+  press_all(tab, "a 1 c enter")
+  expect (notice(tab), picked(tab), tally(tab))
+    == ("2 is H's label, and a label can't be changed.", "H", "AH.J.....")
 }
 
 test "the help says what they do with the pencil" {
