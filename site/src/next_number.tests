@@ -1,7 +1,9 @@
 // Enter, a double click and the radio's button give a box the next number, with the tool in hand.
 import test_tabs { BrowserTab, css, open_tab, wait }
 
-import ./playing { box_in, notice, open_begun_coaster, pick, picked, press_all, saved_count, tally }
+import ./playing {
+  box_in, notice, open_begun_coaster, open_still_tab, pick, picked, press_all, saved_count, tally,
+}
 
 with test_tabs
 
@@ -59,6 +61,45 @@ test "a label refuses Enter and a double click with a notice, as it does a press
   press_all(tab, "a 1 c enter")
   expect (notice(tab), picked(tab), tally(tab))
     == ("2 is H's label, and a label can't be changed.", "H", "AH.J.....")
+}
+
+// What's said, picked and written once the box has been given this number, or the next if it's
+// none.
+fn answer(tab: BrowserTab, letter: Str, number: Int?) -> (Text, Text, Text) {
+  wait(6s)
+  tab.press(letter.lower_ascii())
+  if number is some(pressed) { tab.press("{pressed}") } else { tab.press("enter") }
+  (notice(tab), picked(tab), tally(tab))
+}
+
+test "with any tool, Enter that meets a label does just what that number does, ashore or aboard" {
+  set_time_limit(120s)
+  tab = open_still_tab("/")
+
+  // The crane waits at an open number, jams on one, and jams on a label, in ink or in chalk.
+  (keys, next, letters) = each(
+    ("", 1, "H J"),
+    ("b 1", 3, "H J"),
+    ("g 1", 1, "H"),
+    ("a 1", 2, "A C H J"),
+    (", a 1", 2, "A C H"),
+  )
+  press_all(tab, keys)
+  for tool in ["Ink", "Pencil", "Chalk"] {
+    tab.click(tool)
+    for letter in letters.words() {
+      expected = answer(tab, letter, next)
+      expect expected.0 != ""
+      expect (tool, letter, answer(tab, letter, none)) == (tool, letter, expected)
+    }
+  }
+}
+
+test "once every box is ashore, there's no next number to refuse" {
+  tab = open_still_tab("/")
+  press_all(tab, "b 1 f 3 c 5 g 6 a 7 e 8 {each("", ",")} d 9")
+  solved = tally(tab)
+  for letter in ["H", "D"] { expect answer(tab, letter, none) == ("", letter, solved) }
 }
 
 test "the help says what they do with the pencil" {
