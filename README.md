@@ -99,6 +99,7 @@ This is how it works.
 - If the first half of a double click closes the help, or puts another control under the pointer, the second half does nothing.
 - Enter, a double click and the radio's button give a box the next number with the tool in hand, as pressing it in the tally does. But they never take it off, and mark no box that's ashore.
 - With the pencil in hand, the radio's button reads "Pencil 1 on A", and is disabled if that note already shows. Pencilling takes off any ink or chalk that covers the box's notes, as it does from the tally.
+- With any tool, Enter or a double click that meets a labelled box or a labelled next number gives the notice, and moves the pick, as pressing that number does. That goes for a box that's ashore too. Once every box is ashore, even in a dry run, they say nothing.
 
 ## What the brief left open
 

@@ -1,7 +1,9 @@
 // A click acts on what it was aimed at, however the page moves.
 import test_tabs { BrowserTab, css, wait }
 
-import ./playing { box_in, in_hand, open_still_tab, picked, press_all, radio, saved_count, tally }
+import ./playing {
+  box_in, in_hand, notice, open_still_tab, picked, press_all, radio, saved_count, tally,
+}
 
 with test_tabs
 
@@ -117,4 +119,11 @@ test "the radio's button numbers no box that it didn't name when it was clicked"
   // The digit rubs out the number that jammed the crane, which wakes the button.
   _ = outcome(tab, "k 1 enter 1", "Jammed", each(false, true))
   expect (tally(tab), saved_count(tab, "coaster-3", "jams")) == (".L.D...HB..E", 1)
+}
+
+test "nor does it replace the reason that the waiting digit was refused" {
+  tab = open_still_tab("/?ship=leviathan&job=1")
+  press_all(tab, "b 2")
+  click_still(tab, "Make B number 1")
+  expect (notice(tab), picked(tab)) == ("2 is Q's label, and a label can't be changed.", "Q")
 }

@@ -133,7 +133,9 @@ pub helper game(chosen: Job) {
   pub fn give_next_number() {
     box = @picked else return
     turn = @replay.turns()
-    if not lacks(box, turn) or @in_hand != :chalk and not can_take(box, turn) { return }
+    if turn == @clues.turns() { return }
+    if not @sheet.is_open(box, turn) { return refuse(box, turn) }
+    if not lacks(box, turn) { return }
     logbook.catch_up()
     if lacks(box, turn) { mark(box, turn) }
   }

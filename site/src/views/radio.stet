@@ -37,6 +37,7 @@ pub view Radio(play: game) {
   </div>
 }
 
+// The click may first have written a waiting digit that disables the button.
 view NextNumber(play: game) {
   number = play.replay.turns() + 1
 
@@ -44,7 +45,7 @@ view NextNumber(play: game) {
     id="next-number"
     class="primary"
     disabled={not play.can_give_next_number}
-    on.click={play.give_next_number()}
+    on.click={if play.can_give_next_number { play.give_next_number() }}
   >
     if play.next_to_number is some(box) and play.in_hand == :pencil {
       "Pencil {number} on {letter(box)}"
