@@ -1,4 +1,4 @@
-import test_tabs { BrowserTab, becomes_true, css, open_blank_tab, open_tab, wait }
+import test_tabs { BoundingBox, BrowserTab, becomes_true, css, open_blank_tab, open_tab, wait }
 
 import ./playing { open_still_tab, press_all, radio, tally }
 
@@ -71,4 +71,47 @@ test "at 375 by 667, the barge's tally and tools are in the window, whatever the
   // That's the longest report, and it has a hint under it.
   expect radio(tab)
     .ends_with("Its label is right, so an earlier number is wrong. This jam isn't counted.")
+}
+
+fn is_inside(inner: BoundingBox, outer: BoundingBox) -> Bool {
+  outer.x <= inner.x <= outer.x + outer.width - inner.width
+    and outer.y <= inner.y <= outer.y + outer.height - inner.height
+}
+
+// The harbor cuts off whatever leaves it, and the controls are drawn over the certificate.
+fn faults_of_certificate(tab: BrowserTab) -> List<Text> {
+  (scene, paper) = (tab.bounding_box(css("#scene")), tab.bounding_box(css("#certificate")))
+  controls = tab.bounding_box(css(".transport"))
+  var faults = List<Text>(), above = List<BoundingBox>()
+  if not is_inside(paper, scene) { faults.push("the certificate is cut off") }
+  if not is_inside(controls, scene) { faults.push("the controls are cut off") }
+  if paper.overlaps(controls) { faults.push("the controls cover the certificate") }
+  if tab.overflows_horizontally(css("html")) { faults.push("the page is too wide") }
+  for part in [".stamp", "#certificate p", "#certificate a"] {
+    place = tab.bounding_box(css(part))
+    if not is_inside(place, paper) { faults.push("{part} is off the paper") }
+    if above.any(other => other.overlaps(place)) { faults.push("{part} covers a line above") }
+    above.push(place)
+  }
+
+  faults
+}
+
+fn open_still_phone(address: Str) -> BrowserTab {
+  tab = open_blank_tab()
+  tab.add_touch_screen()
+  tab.set_reduced_motion(true)
+  tab.visit(address)
+  tab
+}
+
+test "on a short phone, the stamp, its sentence, its link and the replay's controls are all whole" {
+  (width, height, first, stamp) =
+    each((375, 553, "", "Clean tally"), (320, 568, "a 1", "Tally agreed"))
+  tab = open_still_phone("/")
+  tab.resize(width, height)
+  press_all(tab, "{first} b 1 f 3 c 5 g 6 a 7 e 8 d 9")
+  wait(100ms)
+  expect tab.texts(css(".stamp, #certificate a")) == [stamp, "On to job 2"]
+  expect faults_of_certificate(tab) == []
 }
