@@ -1,6 +1,9 @@
+import json
 import test_tabs { BoundingBox, BrowserTab, becomes_true, css, open_blank_tab, open_tab, wait }
 
 import ./playing { open_still_tab, press_all, radio, tally }
+import ./rules/deal { deal }
+import ./rules/ship { Ship }
 
 with test_tabs
 
@@ -114,4 +117,26 @@ test "on a short phone, the stamp, its sentence, its link and the replay's contr
   wait(100ms)
   expect tab.texts(css(".stamp, #certificate a")) == [stamp, "On to job 2"]
   expect faults_of_certificate(tab) == []
+}
+
+test "so they are on every ship, from 320 by 553 up, with the longest of sentences" {
+  set_time_limit(120s)
+  ship = each(Ship.all)
+  address = "/?ship={ship.name}&job=9998"
+  tab = if each(false, true) { open_still_phone(address) } else { open_still_tab(address) }
+  order = json.encode(deal(ship, 9998).solution.order)
+  part = "\{\"numbering\": {order}, \"jams\": 100, \"hints\": 100, \"dry_runs\": 100}"
+  tab.store(:local, "crane-drivers-tally", "\{\"records\": \{\"{ship.name}-9998\": {part}}}")
+  tab.reload()
+
+  // These widths are on each side of every change of layout.
+  var faults = List<Text>()
+  for width in [320, 375, 519, 520, 599, 600, 899, 900, 1099, 1100, 1920] {
+    for height in [553, 780] {
+      tab.resize(width, height)
+      faults += faults_of_certificate(tab).map(fault => "at {width} by {height}, {fault}")
+    }
+  }
+
+  expect faults == []
 }
