@@ -112,6 +112,7 @@ This is how it works.
 - If the picked box can't take a number, a notice says why, and the pick moves to any box that has that number.
 - One notice shows at a time, for five seconds, and it never covers or moves the tally or the tools. If a save fails, the driver's radio says so until one succeeds.
 - At 1366 by 650, the strip, the tally and the tools all fit the window, on every ship. At 375 by 667, the barge's tally and tools do. The harbor shrinks to make room, and the strip still scrolls sideways.
+- From 320 wide and 553 high, on every ship, the certificate's stamp, sentence and link, and the replay's controls, are whole, and none covers another. A finished job's harbor grows to hold them, so the page may need scrolling. A notice may float over them for its five seconds.
 - Picking a box by its letter doesn't scroll the page.
 - With any tool, a digit that could begin a longer number on the ship waits, with no time limit, and shows in place of any notice. A second digit completes the number, and both are dropped if the ship has no such number. Other digits are written at once.
 - Backspace, Escape, Undo's key, or the Undo or Rub out button drops a waiting digit, and does nothing else. Enter writes it, and does nothing else. Any other click, or any other key but Shift, writes it and then acts as usual. Ctrl or ⌘ by itself writes it on coming up, since it may be the start of Undo's key.

@@ -1,7 +1,9 @@
+/* The harbor's row is never shorter than the harbor needs, which includes any certificate. */
 main {
+  --least-scene: 270px;
   display: grid;
   grid-template:
-    "scene plan" minmax(var(--least-scene, 270px), 1fr)
+    "scene plan" minmax(min-content, 1fr)
     "radio tools" auto
     "tally tally" auto
     "strip strip" max-content
@@ -22,8 +24,9 @@ main :global(#strip) { grid-area: strip }
 
 @media (width < 900px) {
   main {
+    --least-scene: min(72vw, 420px);
     grid-template:
-      "scene" min(72vw, 420px) "radio" "tally" "tools" "strip" "plan" 290px / minmax(0, 1fr);
+      "scene" min-content "radio" "tally" "tools" "strip" "plan" 290px / minmax(0, 1fr);
     min-height: 0;
     padding: 8px;
   }
@@ -37,7 +40,7 @@ main :global(#strip) { grid-area: strip }
 /* On a small phone, the barge's harbor takes what the radio, the tally and the tools leave of the
    window. An empty box that spans their rows gives them that height between them. */
 @media (width < 520px) and (height < 780px) {
-  .ship-barge { grid-template-rows: minmax(160px, 1fr) auto auto auto auto 290px; row-gap: 6px }
+  .ship-barge { --least-scene: 160px; grid-template-rows: minmax(min-content, 1fr) repeat(3, min-content) auto 290px; row-gap: 6px }
   .ship-barge::before { content: ""; grid-area: scene / scene / tools / tools; height: calc(100dvh - 102px) }
 }
 

@@ -1,11 +1,12 @@
 #certificate {
-  position: absolute;
-  top: min(14%, 100% - 190px);
+  grid-area: certificate;
+  position: relative;
   left: max(38%, 10rem);
   display: grid;
   justify-items: center;
   gap: 10px;
-  width: min(19rem, 86%);
+  width: min(19rem, 100% - 16px);
+  margin-block: 3px;
   padding: 20px 16px 14px;
   box-shadow: 0 10px 30px #0004;
   text-align: center;
@@ -38,5 +39,5 @@ p { margin: 0; font-size: 0.88rem; line-height: 1.35 }
 }
 
 @media (width < 600px) {
-  #certificate { top: min(46px, 100% - 190px); left: 50% }
+  #certificate { left: 50% }
 }

@@ -1,6 +1,10 @@
+/* The certificate has a row of its own, so the harbor grows if there's no room for it. */
 #scene {
   --footing: var(--yellow);
   position: relative;
+  display: grid;
+  grid-template: "controls" auto "." 1fr "certificate" auto "." 3fr / minmax(0, 1fr);
+  min-height: var(--least-scene);
   overflow: hidden;
   border-radius: 10px;
   background: linear-gradient(light-dark(#9fd0e6, #081422), light-dark(#fbeed2, #24405e) 85%);
@@ -22,5 +26,8 @@ svg { position: absolute; inset: 0; width: 100%; height: 100%; overflow: visible
 
 /* In a narrow scene the quay is too small for the controls, but there's sky to spare. */
 @media (width < 1100px) {
-  .transport { inset: 6px auto auto 6px }
+  .transport { position: relative; inset: auto; grid-area: controls; justify-self: start; margin: 6px 0 0 6px }
+
+  /* This makes room ahead of time, so that the page doesn't move as the certificate comes and goes. */
+  #scene.finished { min-height: max(var(--least-scene), 16rem) }
 }

@@ -18,7 +18,7 @@ pub view Scene(play: game, gantry: crane) {
   is_over = play.is_finished and gantry.is_caught_up
   top = @harbor.boom_y - 64.0
 
-  <section id="scene" aria-label="The crane's replay">
+  <section id="scene" class.finished={play.is_finished} aria-label="The crane's replay">
     <svg
       viewBox="-56 {top} {@harbor.quay_x + 326.0} {68.0 - top}"
       preserveAspectRatio="xMidYMax meet"
