@@ -45,10 +45,10 @@ These are checked on every deal, and it's proved that no puzzle can be made with
 These are only tested.
 
 - The dealer always comes up with a puzzle, and it's the one that was released. The scripts in test/ deal all 39,996 jobs, as native code, and the page tests compare a few on each ship with what the browser deals. A second crane, which shares no code with the first, searches every order of some jobs on each ship.
-- Each control applies the right rule to the right sheet, and the page uses the answer (game.stet, crane.stet). That includes every way of inking rubbing out notes, and only ink counting a jam or solving a job.
+- Each control applies the right rule to the right sheet, and the page uses the answer (game.stet, crane.stet). That includes every way of inking rubbing out notes, the pencil writing no ink, and only ink counting a jam or solving a job.
 - All that's drawn or said: the strip and its marks for chalk, the crane's movements and their timing, and the words of the reports, the hints and the help. That includes a moved box showing its letter and its pencil notes in every view. drawings.tests plays a job on each ship, and reads every frame back against a plain crane.
 - Writing a save, reading an undamaged one, and rescuing jobs from one that's cut short or is no longer valid JSON. Damage that can still be read, such as a changed digit or a misspelled field, isn't noticed.
-- Undo, and its bringing notes back, two tabs at once, the keys and typed numbers, the notices, the address, when a jam, a hint or a dry run is counted, when "Ink it in" is available, and fitting a small screen. chalk_model.tests plays at random in ink, chalk and pencil, beside a plain model.
+- Undo, and its bringing notes back, two tabs at once, the keys and typed numbers, where a click or a double click lands, the notices, the address, when a jam, a hint or a dry run is counted, when "Ink it in" is available, and fitting a small screen. chalk_model.tests plays at random in ink, chalk and pencil, beside a plain model.
 
 ## Chalk
 
@@ -128,6 +128,11 @@ This is how it works.
 ## Limits
 
 - A browser that's killed can lose its last minute of work.
+- Undo's history ends on leaving a job, so a cleared sheet is then gone.
+- "Forward a turn" goes to the end of the turn that's under way, however often it's pressed meanwhile.
+- Enter goes by the box or button that has the focus.
+- The site must be served at the top of its host.
+- A click can miss a box that the crane or the scrolling strip takes away while the button is down. The plan's boxes stay still.
 - A tab that still has the release from before chalk drops every job's chalk and count of dry runs when it saves.
 - If damage turns one job's name into another's, there's no telling which part is whose, so that job gets the first that can be read.
 
