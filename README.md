@@ -133,7 +133,8 @@ This is how it works.
 - Enter goes by the box or button that has the focus.
 - The site must be served at the top of its host.
 - A click can miss a box that the crane or the scrolling strip takes away while the button is down. The plan's boxes stay still.
-- A tab that still has the release from before chalk drops every job's chalk and count of dry runs when it saves.
+- A tab that still has the release from before chalk may drop every job's chalk and count of dry runs when it saves, or may fail to save.
+- A solved job with a four-digit number crowds the masthead in a narrow window. The title can meet "Previous job", and the help button can wrap to a row of its own.
 - If damage turns one job's name into another's, there's no telling which part is whose, so that job gets the first that can be read.
 
 ## The code
