@@ -1,6 +1,6 @@
 import test_tabs { css, open_tab }
 
-import ./playing { box_in, marks_on, pick, press_number, tally, write }
+import ./playing { box_in, coaster, marks_on, pick, press_number, tally, write }
 
 with test_tabs
 
@@ -104,7 +104,7 @@ test "the help's pictures show what its captions say, and keys don't reach the g
 
 test "nothing panics when the page is used at random" {
   set_time_limit(120s)
-  tab = open_tab(each("/", "/?ship=coaster&job=3"))
+  tab = open_tab(each("/", coaster))
   tab.set_frame_rate(10)
   tab.run_random_steps(60)
 }

@@ -1,13 +1,12 @@
 import test_tabs { css, open_tab, wait }
 
 import ./playing {
-  box_in, in_hand, marks_on, notice, open_begun_coaster, open_still_tab, pick, picked, press_all,
-  press_number, tally, write,
+  Way, box_in, in_hand, make_b_number_1, marks_on, notice, open_begun_coaster, open_still_tab,
+  picked, press_all, press_number, tally,
 }
+import ./saved_work { put_unheard_save, reload_with_save, save_of, saved_text }
 
 with test_tabs
-
-const key = "crane-drivers-tally"
 
 test "the comma takes up chalk, or ink if chalk is in hand" {
   tab = open_tab("/")
@@ -22,17 +21,7 @@ test "the comma takes up chalk, or ink if chalk is in hand" {
 test "with chalk in hand, every way of numbering a box writes chalk" {
   tab = open_tab("/")
   tab.click("Chalk")
-  match each("click", "digit", "Enter", "double click", "radio") {
-    "click" => write(tab, "B", 1)
-    "digit" => press_all(tab, "b 1")
-    "Enter" => press_all(tab, "b enter")
-    "double click" => tab.double_click(box_in("#aboard", "B"))
-    else => {
-      pick(tab, "B")
-      tab.click("Make B number 1")
-    }
-  }
-
+  make_b_number_1(tab, each(Way.all))
   expect tally(tab) == "bH.J....."
 }
 
@@ -76,7 +65,7 @@ test "chalk is told from ink by its shape, and by a screen reader" {
 
 test "chalk is refused on a box or a number that has a label or ink, and a notice says why" {
   tab = open_begun_coaster()
-  saved = tab.stored(:local, key)
+  saved = saved_text(tab)
   for (keys, holder, reason) in [
     (", a 3", "M", "M has 3 in ink, so that number can't be chalked."),
     ("5", "M", "M has 3 in ink, so that box can't be chalked."),
@@ -90,7 +79,7 @@ test "chalk is refused on a box or a number that has a label or ink, and a notic
   }
 
   // Nothing was saved, so no dry run was counted.
-  expect tab.stored(:local, key) == saved
+  expect saved_text(tab) == saved
 }
 
 test "Enter and the radio's button don't put chalk over ink either" {
@@ -121,8 +110,7 @@ test "chalk is there after a reload, and clearing the sheet clears it" {
 
 test "saved chalk that clashes with a label or ink is dropped, and the rest opens" {
   tab = open_tab("/")
-  tab.store(:local, key, `{"records": {"barge-1": {"numbering": [1], "chalk": [0,2,1,3,7,6,99]}}}`)
-  tab.reload()
+  reload_with_save(tab, save_of("barge-1", `{"numbering": [1], "chalk": [0,2,1,3,7,6,99]}`))
   expect tally(tab) == "BH.J.g..." and tab.count(css(".trouble")) == 0
 }
 
@@ -146,7 +134,7 @@ test "a press doesn't take off a mark that another tab has made, unheard" {
   )
   tab = open_tab("/")
   press_all(tab, ", a 7")
-  tab.store(:local, key, "\{\"records\": \{\"barge-1\": {part}}}", is_heard: false)
+  put_unheard_save(tab, save_of("barge-1", part))
   tab.click(button)
   expect tally(tab) == expected
 }

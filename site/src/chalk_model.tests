@@ -3,7 +3,8 @@
 import random
 import test_tabs { BrowserTab, css }
 
-import ./playing { box_in, open_still_tab, press_all, radio, saved_count, tally }
+import ./playing { box_in, open_still_tab, press_all, radio, tally }
+import ./saved_work { dry_runs, is_saved, jams }
 
 with test_tabs
 
@@ -120,10 +121,9 @@ fn expect_as_modelled(tab: BrowserTab, model: Model) {
   report = radio(tab)
   expect report.starts_with("Jammed on turn {turns + 1}.") == is_ink_jam
   expect report.starts_with("The dry run jams on turn {turns + 1}.") == (is_jam and not is_ink_jam)
-  expect ["jams", "dry_runs"].map(name => saved_count(tab, "barge-1", name))
-    == [model.jams, model.dry_runs]
+  expect (jams(tab, "barge-1"), dry_runs(tab, "barge-1")) == (model.jams, model.dry_runs)
   expect (tab.count(css(".tick")) == 1) == model.is_solved
-  expect (tab.stored(:local, "crane-drivers-tally") else "").contains(model.saved_notes())
+  expect is_saved(tab, model.saved_notes())
 }
 
 test "in any order, ink, chalk, pencil, wiping, inking in and Undo do what a plain model does" {

@@ -2,12 +2,11 @@
 import test_tabs { BrowserTab, css, wait }
 
 import ./playing {
-  box_in, in_hand, notice, open_still_tab, picked, press_all, radio, saved_count, tally,
+  box_in, coaster, in_hand, leviathan, notice, open_still_tab, picked, press_all, radio, tally,
 }
+import ./saved_work { hints, jams, put_save, saved_text }
 
 with test_tabs
-
-const coaster = "/?ship=coaster&job=3"
 
 // Like a real mouse, this stays still between going down and coming up.
 fn click_still(tab: BrowserTab, target: Str) {
@@ -22,7 +21,7 @@ test "a click on Chalk writes a waiting digit and takes up the chalk, though the
   press_all(tab, "c 1")
   click_still(tab, "Chalk")
   press_all(tab, "m 3 a 5")
-  expect (tally(tab), saved_count(tab, "coaster-3", "jams")) == ("CLmDa..HB..E", 0)
+  expect (tally(tab), jams(tab, "coaster-3")) == ("CLmDa..HB..E", 0)
   expect radio(tab).starts_with("The dry run jams on turn 6.")
 }
 
@@ -37,7 +36,7 @@ test "so do clicks on Hint, Pencil and a box, in a narrow window" {
   tab.resize(500, 900)
   press_all(tab, "c 1")
   click_still(tab, target)
-  expect (tally(tab), saved_count(tab, "coaster-3", "hints"), in_hand(tab), picked(tab)) == expected
+  expect (tally(tab), hints(tab, "coaster-3"), in_hand(tab), picked(tab)) == expected
 }
 
 // Presses the place where the target is now, whatever comes to be there, and even if it's disabled.
@@ -57,13 +56,13 @@ fn press_at(tab: BrowserTab, target: Str, by_finger: Bool) {
 
 // What the page shows and has saved, once the target has been pressed after these keys.
 fn outcome(tab: BrowserTab, keys: Str, target: Str, by_finger: Bool) -> (Text, Text?) {
-  tab.store(:local, "crane-drivers-tally", none)
+  put_save(tab, none)
   tab.visit(coaster)
   press_all(tab, keys)
   wait(100ms)
   press_at(tab, target, by_finger)
   wait(100ms)
-  (tab.screen(), tab.stored(:local, "crane-drivers-tally"))
+  (tab.screen(), saved_text(tab))
 }
 
 // Undo and Rub out aren't here, since they drop the digit, as typing.tests says.
@@ -118,11 +117,11 @@ test "the radio's button numbers no box that it didn't name when it was clicked"
 
   // The digit rubs out the number that jammed the crane, which wakes the button.
   _ = outcome(tab, "k 1 enter 1", "Jammed", each(false, true))
-  expect (tally(tab), saved_count(tab, "coaster-3", "jams")) == (".L.D...HB..E", 1)
+  expect (tally(tab), jams(tab, "coaster-3")) == (".L.D...HB..E", 1)
 }
 
 test "nor does it replace the reason that the waiting digit was refused" {
-  tab = open_still_tab("/?ship=leviathan&job=1")
+  tab = open_still_tab(leviathan)
   press_all(tab, "b 2")
   click_still(tab, "Make B number 1")
   expect (notice(tab), picked(tab)) == ("2 is Q's label, and a label can't be changed.", "Q")

@@ -1,10 +1,8 @@
 import test_tabs { BrowserTab, becomes_true, css, open_blank_tab, open_tab, wait }
 
-import ./playing { box_in, marks_on, open_still_tab, pick, solve, stacks_in, write }
+import ./playing { ashore, box_in, marks_on, open_still_tab, pick, solve, stacks_in, write }
 
 with test_tabs
-
-fn ashore(tab: BrowserTab) -> Text { tab.texts(css("#ashore")).join("") }
 
 test "the crane works through the turns that are known, and then waits" {
   tab = open_tab("/")

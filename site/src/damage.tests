@@ -1,25 +1,20 @@
 import test_tabs { BrowserTab, css, wait }
 
-import ./playing { marks_on, open_still_tab, pick, tally, write }
+import ./playing { barge, coaster, marks_on, open_still_tab, pick, tally, write }
+import ./saved_work { is_saved, put_save, saved_text, storage_key }
 
 with test_tabs
-
-const key = "crane-drivers-tally"
-const barge = "/?ship=barge&job=1"
-const coaster = "/?ship=coaster&job=3"
 
 const job_is_lost = "This job's saved work couldn't be read, so its sheet is blank."
 
 fn open_with_save(text: Str, address: Str) -> BrowserTab {
   tab = open_still_tab("/")
-  tab.store(:local, key, text)
+  put_save(tab, text)
   tab.visit(address)
   tab
 }
 
 fn warning(tab: BrowserTab) -> Text { tab.texts(css("#radio .trouble")).join(" ") }
-
-fn is_saved(tab: BrowserTab, text: Str) -> Bool { (tab.stored(:local, key) else "").contains(text) }
 
 test "only the job whose part can't be read opens blank, and its text is kept until it's marked" {
   damaged = `{"numbering": [2], "jams": "x"}`
@@ -89,7 +84,7 @@ test "nothing short of a mark replaces a job's damaged text" {
   pick(tab, "C")
   for press in ["backspace", "ctrl+z", ".", "1", "3", "2", "escape"] { tab.press(press) }
   tab.reload()
-  expect tab.stored(:local, key) == text and warning(tab) == job_is_lost
+  expect saved_text(tab) == text and warning(tab) == job_is_lost
 }
 
 test "a job on a ship that this release hasn't got is kept for the release that has" {
@@ -103,11 +98,11 @@ test "if nothing can be read the page says so, and the first mark sets that text
   text = each("\{", "[]", `{"records": 7}`, `{"records": {"barge-1": {"numbering": [1,7`)
   tab = open_with_save(text, barge)
   expect warning(tab) == "Your saved work couldn't be read, so every job is blank."
-  expect tally(tab) == ".H.J....." and tab.stored(:local, key) == text
+  expect tally(tab) == ".H.J....." and saved_text(tab) == text
   write(tab, "B", 1)
   tab.reload()
   expect (tally(tab), warning(tab)) == ("BH.J.....", "")
-  expect tab.stored(:local, "{key}.unread") == text
+  expect tab.stored(:local, "{storage_key}.unread") == text
 }
 
 test "a job that has been marked isn't called blank, even if the mark couldn't be saved" {

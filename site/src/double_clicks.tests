@@ -1,11 +1,10 @@
 // A double click marks no box but the one that took both clicks.
 import test_tabs { BoundingBox, BrowserTab, css, wait }
 
-import ./playing { box_in, open_still_tab, pick, press_all, saved_count, start_afresh, tally }
+import ./playing { box_in, coaster, open_still_tab, pick, press_all, tally }
+import ./saved_work { jams, start_afresh }
 
 with test_tabs
-
-fn jams(tab: BrowserTab) -> Int { saved_count(tab, "barge-1", "jams") }
 
 fn open_help(tab: BrowserTab) {
   tab.click("How to play")
@@ -28,7 +27,7 @@ test "a double click on the help's last button only closes it" {
   tab.scroll_by(css("dialog"), 0.0, 2000.0)
   wait(1s)
   tab.double_click("To the crane")
-  expect (tab.count(css("dialog")), tally(tab), jams(tab)) == (0, "BHFJC....", 0)
+  expect (tab.count(css("dialog")), tally(tab), jams(tab, "barge-1")) == (0, "BHFJC....", 0)
 }
 
 test "so does a double click outside it, over a box, and the next double click numbers its box" {
@@ -41,7 +40,7 @@ test "so does a double click outside it, over a box, and the next double click n
   expect (tab.count(css("dialog")), tally(tab), tab.is_disabled("Undo")) == (0, ".H.J.....", true)
   wait(1s)
   tab.double_click(box_in("#plan", "B"))
-  expect (tally(tab), jams(tab)) == ("BH.J.....", 0)
+  expect (tally(tab), jams(tab, "barge-1")) == ("BH.J.....", 0)
 }
 
 test "whatever control is behind the help, a double click over it only closes the help" {
@@ -63,7 +62,7 @@ test "whatever control is behind the help, a double click over it only closes th
 
 test "when its first click moves the page, a double click marks a box only if that took both" {
   set_time_limit(120s)
-  tab = open_still_tab("/?ship=coaster&job=3")
+  tab = open_still_tab(coaster)
   tab.resize(500, 1400)
 
   // The digit is the sheet's first mark, which moves the plan up by about half a box.

@@ -1,28 +1,21 @@
 import test_tabs { BrowserTab, css, wait }
 
 import ./playing {
-  in_hand, marks_on, open_begun_coaster, open_still_tab, press_all, radio, saved_count, solve,
-  stacks_in, tally,
+  ashore, certificate, in_hand, marks_on, open_begun_coaster, open_still_tab, press_all, radio,
+  solve, stacks_in, tally,
 }
+import ./saved_work { dry_runs, hints, jams, put_unheard_save, save_of, saved_text }
 
 with test_tabs
-
-fn jams(tab: BrowserTab, job: Str = "coaster-3") -> Int { saved_count(tab, job, "jams") }
-
-fn dry_runs(tab: BrowserTab, job: Str = "coaster-3") -> Int { saved_count(tab, job, "dry_runs") }
 
 fn marked_frames(tab: BrowserTab) -> List<Text> {
   tab.texts(css("#strip li:has(.chalk-mark) button"))
 }
 
-fn ashore(tab: BrowserTab) -> Text {
-  wait(100ms)
-  tab.texts(css("#ashore")).join("")
-}
-
 test "the crane follows chalk into a jam, which is reported with its reason and isn't counted" {
   tab = open_begun_coaster()
   press_all(tab, ". a 5 7 , 5")
+  wait(100ms)
   expect (tally(tab), ashore(tab)) == ("CLMDa..HB..E", "5 of 12 ashore")
   for drawing in ["#plan", "#truck", "#frame-1", "#frame-5"] {
     expect tab.texts(css("{drawing} .chalk")) == ["5"] and marks_on(tab, drawing, "A") == "5"
@@ -32,15 +25,16 @@ test "the crane follows chalk into a jam, which is reported with its reason and 
   expect stacks_in(tab, "#frame-6", count: 4) == "JE|KFB|G|H" and marked_frames(tab) == ["Turn 6"]
   expect radio(tab)
     == "The dry run jams on turn 6. No unlabelled box has 3 boxes on top, so an earlier number is wrong. This jam isn't counted."
-  expect jams(tab) == 0 and tab.is_disabled("Ink it in")
+  expect jams(tab, "coaster-3") == 0 and tab.is_disabled("Ink it in")
   tab.press("=")
   expect tally(tab) == "CLMDa..HB..E"
 
   tab.click("Wipe chalk")
+  wait(100ms)
   expect (tally(tab), ashore(tab)) == ("CLMD...HB..E", "4 of 12 ashore")
   expect radio(tab).starts_with("Which box is number 5?") and marks_on(tab, "#plan", "A") == "5,7"
   tab.press("ctrl+z")
-  expect (tally(tab), jams(tab), dry_runs(tab)) == ("CLMDa..HB..E", 0, 1)
+  expect (tally(tab), jams(tab, "coaster-3"), dry_runs(tab, "coaster-3")) == ("CLMDa..HB..E", 0, 1)
   expect radio(tab).starts_with("The dry run jams on turn 6.")
 }
 
@@ -48,6 +42,7 @@ test "a dry run outlasts a reload, and bringing every box ashore in chalk waits 
   tab = open_begun_coaster()
   press_all(tab, ", a enter f 5 j enter a enter")
   for _ in 0..2 {
+    wait(100ms)
     expect (tally(tab), ashore(tab)) == ("CLMDfjaHB..E", "9 of 12 ashore")
     expect stacks_in(tab, "#aboard", count: 4) == "E|KG||"
     expect radio(tab).starts_with("Which box is number 10?")
@@ -57,13 +52,14 @@ test "a dry run outlasts a reload, and bringing every box ashore in chalk waits 
 
   press_all(tab, ", g 1 0 k 1 1")
   expect radio(tab) == "The dry run brings every box ashore. Ink it in to finish the job."
+  wait(100ms)
   expect ashore(tab) == "12 of 12 ashore" and tab.is_enabled("Hint")
   expect tab.count(css("#certificate, .bunting, .tick")) == 0
   expect tab.texts(css(".ships small"))[1] == "12 boxes"
 
   tab.click("Ink it in")
   expect tally(tab) == "CLMDFJAHBGKE" and marked_frames(tab).is_empty()
-  expect tab.texts(css("#certificate .stamp, #certificate p"))
+  expect certificate(tab)
     == ["Clean tally", "12 boxes ashore in 21 lifts, with no jams, no hints and 1 dry run."]
   expect tab.texts(css(".ships small"))[1] == "1 solved"
   tab.click("Undo")
@@ -73,11 +69,12 @@ test "a dry run outlasts a reload, and bringing every box ashore in chalk waits 
 test "ink that only jams because of chalk isn't counted, and ink that jams by itself is" {
   tab = open_begun_coaster()
   press_all(tab, ", f 5 j 6 a 7 , a 6")
-  expect (tally(tab), jams(tab)) == ("CLMDfA.HB..E", 0)
+  expect (tally(tab), jams(tab, "coaster-3")) == ("CLMDfA.HB..E", 0)
   expect radio(tab)
     == "The dry run jams on turn 6. A has 1 box on top, but the tally calls for 3. This jam isn't counted."
   press_all(tab, "ctrl+z g 5")
-  expect (tally(tab), jams(tab)) == ("CLMDGjaHB..E", 1) and marked_frames(tab).is_empty()
+  expect (tally(tab), jams(tab, "coaster-3")) == ("CLMDGjaHB..E", 1)
+    and marked_frames(tab).is_empty()
   expect radio(tab) == "Jammed on turn 5. G has nothing on top, but the tally calls for 1."
   expect tab.texts(css("#strip .unknown p"))[..3]
     == ["J to go, in chalk", "A to go, in chalk", "H to go"]
@@ -86,7 +83,7 @@ test "ink that only jams because of chalk isn't counted, and ink that jams by it
 test "inking the number that jammed a dry run counts a jam, and chalk doesn't hide its reason" {
   tab = open_begun_coaster()
   press_all(tab, ", a 5 , 5 , j 6")
-  expect (tally(tab), jams(tab)) == ("CLMDAj.HB..E", 1)
+  expect (tally(tab), jams(tab, "coaster-3")) == ("CLMDAj.HB..E", 1)
   expect radio(tab)
     == "Jammed on turn 6. No unlabelled box has 3 boxes on top, so an earlier number is wrong."
 }
@@ -95,19 +92,22 @@ test "a hint goes by the ink alone, and replaces only the chalk that's in its wa
   tab = open_begun_coaster()
   press_all(tab, ", a 5 k 1 1 !")
   expect tab.texts(css("#advice")) == ["Hint: F is number 5, as A would jam the crane by turn 6."]
-  expect (tally(tab), saved_count(tab, "coaster-3", "hints"), jams(tab)) == ("CLMDF..HB.kE", 1, 0)
+  expect (tally(tab), hints(tab, "coaster-3"), jams(tab, "coaster-3")) == ("CLMDF..HB.kE", 1, 0)
   press_all(tab, "- j 6")
-  expect (tally(tab), dry_runs(tab)) == ("CLMDFj.HB..E", 2)
+  expect (tally(tab), dry_runs(tab, "coaster-3")) == ("CLMDFj.HB..E", 2)
 }
 
 test "the replay's controls step through a dry run" {
   tab = open_begun_coaster()
   press_all(tab, ", f 5 j 6")
+  wait(100ms)
   expect ashore(tab) == "6 of 12 ashore"
   tab.click("Back a turn")
+  wait(100ms)
   expect ashore(tab) == "5 of 12 ashore"
   tab.click("Watch turn 6")
   wait(2s)
+  wait(100ms)
   expect ashore(tab) == "6 of 12 ashore"
 }
 
@@ -120,12 +120,13 @@ test "two tabs come to show the same dry run" {
   second = open_still_tab("/")
   press_all(second, ", b 1")
   for tab in [first, second] {
+    wait(100ms)
     expect (ashore(tab), tally(tab)) == ("2 of 9 ashore", "bH.J.....")
     expect stacks_in(tab, "#frame-3") == "GDAE||JFC"
     expect radio(tab).starts_with("Which box is number 3?")
   }
 
-  expect jams(first, job: "barge-1") == 0 and dry_runs(first, job: "barge-1") == 1
+  expect jams(first, "barge-1") == 0 and dry_runs(first, "barge-1") == 1
 }
 
 test "wiping and inking in each have a key, are one step for Undo, and keep the tool in hand" {
@@ -151,17 +152,16 @@ test "chalk can't be inked in while the ink jams, or if another tab has jammed i
   press_all(tab, "g 1 , d 9")
   expect tab.is_disabled("Ink it in")
   press_all(tab, "g backspace b 1")
-  unheard = `{"records": {"barge-1": {"chalk": [0]}}}`
-  tab.store(:local, "crane-drivers-tally", unheard, is_heard: false)
+  unheard = save_of("barge-1", `{"chalk": [0]}`)
+  put_unheard_save(tab, unheard)
   tab.click("Ink it in")
-  expect tally(tab) == "aH.J....." and tab.stored(:local, "crane-drivers-tally") == unheard
+  expect tally(tab) == "aH.J....." and saved_text(tab) == unheard
 }
 
 test "wiping keeps the ink that another tab has written, unheard" {
   tab = open_still_tab("/")
   press_all(tab, ", b 1 d 9")
-  unheard = `{"records": {"barge-1": {"numbering": [1], "chalk": [null, null, 5]}}}`
-  tab.store(:local, "crane-drivers-tally", unheard, is_heard: false)
+  put_unheard_save(tab, save_of("barge-1", `{"numbering": [1], "chalk": [null, null, 5]}`))
   tab.click("Wipe chalk")
   expect tally(tab) == "BH.J....."
 }
@@ -177,13 +177,13 @@ test "a dry run is counted when a mark puts the first chalk on, and only until t
     (", 7 , d 9", 3),
   ] {
     press_all(tab, keys)
-    expect (keys, dry_runs(tab, job: "barge-1")) == (keys, count)
+    expect (keys, dry_runs(tab, "barge-1")) == (keys, count)
   }
 
   for button in ["Clear the sheet", "Undo", "Ink", "Clear the sheet"] { tab.click(button) }
   solve(tab)
   press_all(tab, "d backspace , 9 =")
   tab.reload()
-  expect tab.texts(css("#certificate .stamp, #certificate p"))
+  expect certificate(tab)
     == ["Clean tally", "9 boxes ashore in 15 lifts, with no jams, no hints and 3 dry runs."]
 }

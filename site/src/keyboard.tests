@@ -1,10 +1,11 @@
 import test_tabs { BrowserTab, css, open_tab, wait }
 
-import ./playing { box_in, marks_on, open_still_tab, pick, press_all, solve, start_afresh, tally }
+import ./playing {
+  ashore, box_in, coaster, leviathan, marks_on, open_still_tab, pick, press_all, solve, tally,
+}
+import ./saved_work { start_afresh }
 
 with test_tabs
-
-const coaster = "/?ship=coaster&job=3"
 
 test "a letter and a digit write a number, and Enter writes the next one" {
   tab = open_tab("/")
@@ -24,7 +25,7 @@ test "the first digit of a longer number doesn't take that number from its box" 
 }
 
 test "the biggest ship's last number can be typed" {
-  tab = open_tab("/?ship=leviathan&job=1")
+  tab = open_tab(leviathan)
   press_all(tab, "f 2 0")
   expect tally(tab) == ".Q..P.CKM....U.AS..F"
 }
@@ -103,7 +104,7 @@ test "keys work after changing jobs, and ask for hints and step the replay" {
   wait(5s)
   press_all(tab, "[ [ ]")
   wait(5s)
-  expect tally(tab) == "BH.J....." and tab.texts(css("#ashore")) == ["1 of 9 ashore"]
+  expect tally(tab) == "BH.J....." and ashore(tab) == "1 of 9 ashore"
 }
 
 // The last key of the chord goes down, and then repeats three times.
@@ -144,7 +145,7 @@ test "the keys that step through the history or the replay go on while they're h
   solve(tab)
   wait(100ms)
   hold(tab, "[")
-  expect tab.texts(css("#ashore")) == ["5 of 9 ashore"]
+  expect ashore(tab) == "5 of 9 ashore"
   hold(tab, "ctrl+z")
   expect tally(tab) == "BHFJC...."
   hold(tab, "ctrl+shift+z")

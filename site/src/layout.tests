@@ -1,16 +1,17 @@
 import json
 import test_tabs { BoundingBox, BrowserTab, becomes_true, css, open_blank_tab, open_tab, wait }
 
-import ./playing { open_still_tab, press_all, radio, tally }
+import ./playing { leviathan, open_still_tab, press_all, radio, tally }
 import ./rules/deal { deal }
 import ./rules/ship { Ship }
+import ./saved_work { reload_with_save, save_of }
 
 with test_tabs
 
 test "the biggest ship fits a phone, a tablet and a laptop, with the latest frame in view" {
   set_time_limit(120s)
   (width, height) = each((340, 700), (920, 700), (1366, 768))
-  tab = open_tab("/?ship=leviathan&job=1")
+  tab = open_tab(leviathan)
   tab.resize(width, height)
   for _ in 0..4 { tab.click("Hint") }
   tab.click("Skip to the latest turn")
@@ -40,7 +41,7 @@ fn expect_in_window(tab: BrowserTab, parts: Str, width: F64, height: F64) {
 const tally_and_tools = "#tally, #tools, #tools button"
 
 test "at 1366 by 650, a dry run's latest frame, the tally and the tools are all in the window" {
-  tab = open_still_tab("/?ship=leviathan&job=1")
+  tab = open_still_tab(leviathan)
   tab.resize(1366, 650)
   press_all(tab, ", v 1 d 3")
   expect tally(tab) == "vQd.P.CKM....U.AS..."
@@ -100,18 +101,10 @@ fn faults_of_certificate(tab: BrowserTab) -> List<Text> {
   faults
 }
 
-fn open_still_phone(address: Str) -> BrowserTab {
-  tab = open_blank_tab()
-  tab.add_touch_screen()
-  tab.set_reduced_motion(true)
-  tab.visit(address)
-  tab
-}
-
 test "on a short phone, the stamp, its sentence, its link and the replay's controls are all whole" {
   (width, height, first, stamp) =
     each((375, 553, "", "Clean tally"), (320, 568, "a 1", "Tally agreed"))
-  tab = open_still_phone("/")
+  tab = open_still_tab("/", has_touch_screen: true)
   tab.resize(width, height)
   press_all(tab, "{first} b 1 f 3 c 5 g 6 a 7 e 8 d 9")
   wait(100ms)
@@ -122,12 +115,10 @@ test "on a short phone, the stamp, its sentence, its link and the replay's contr
 test "so they are on every ship, from 320 by 553 up, with the longest of sentences" {
   set_time_limit(120s)
   ship = each(Ship.all)
-  address = "/?ship={ship.name}&job=9998"
-  tab = if each(false, true) { open_still_phone(address) } else { open_still_tab(address) }
+  tab = open_still_tab("/?ship={ship.name}&job=9998", has_touch_screen: each(false, true))
   order = json.encode(deal(ship, 9998).solution.order)
   part = "\{\"numbering\": {order}, \"jams\": 100, \"hints\": 100, \"dry_runs\": 100}"
-  tab.store(:local, "crane-drivers-tally", "\{\"records\": \{\"{ship.name}-9998\": {part}}}")
-  tab.reload()
+  reload_with_save(tab, save_of("{ship.name}-9998", part))
 
   // These widths are on each side of every change of layout.
   var faults = List<Text>()

@@ -1,8 +1,11 @@
-import test_tabs { BrowserTab, css, open_tab, wait }
+import test_tabs { css, open_tab, wait }
 
 import ./playing {
-  box_in, marks_on, open_still_tab, pick, press_number, solve, stacks_in, start_afresh, tally,
-  write,
+  ashore, barge, box_in, certificate, coaster, marks_on, open_still_tab, pick, press_number, solve,
+  stacks_in, tally, write,
+}
+import ./saved_work {
+  put_save, put_unheard_save, reload_with_save, save_of, saved_text, start_afresh,
 }
 
 with test_tabs
@@ -22,13 +25,13 @@ test "each job has its own sheet and its own history" {
   write(tab, "B", 1)
   tab.click("Next job")
   expect tab.texts(css("#job")) == ["Job 2"] and tally(tab) == ".H..C.A.."
-  expect tab.is_disabled("Undo") and tab.texts(css("#ashore")) == ["0 of 9 ashore"]
+  expect tab.is_disabled("Undo") and ashore(tab) == "0 of 9 ashore"
   tab.back()
   expect tally(tab) == "BH.J....."
 }
 
 test "an address names a job, and one that names none opens the latest that was worked on" {
-  tab = open_tab("/?ship=coaster&job=3")
+  tab = open_tab(coaster)
   expect tab.title() == "Coaster job 3 · The Crane Driver's Tally" and tally(tab) == ".L.D...HB..E"
   write(tab, "C", 1)
   tab.visit(each("/", "/?ship=canoe&job=1", "/?ship=barge&job=-4"))
@@ -36,7 +39,7 @@ test "an address names a job, and one that names none opens the latest that was 
 }
 
 test "the address of a job that was resumed opens the same job for a friend" {
-  tab = open_tab("/?ship=coaster&job=3")
+  tab = open_tab(coaster)
   write(tab, "C", 1)
   tab.visit("/")
   expect open_tab(tab.address(), browser: "friend").title()
@@ -44,7 +47,7 @@ test "the address of a job that was resumed opens the same job for a friend" {
 }
 
 test "however a job was reached, the address names it, so a reload or Back returns to it" {
-  tab = open_still_tab("/?ship=coaster&job=3")
+  tab = open_still_tab(coaster)
   write(tab, "C", 1)
   tab.click("Previous job")
   (address, job) = each(
@@ -83,17 +86,13 @@ test "a link to any ship's last job still shows the labels that it was released 
 
 test "a sheet that the first release saved opens on the same job, with its marks on the same boxes" {
   tab = open_tab("/")
-  tab.store(
-    :local,
-    "crane-drivers-tally",
-    """
-      \{"records": \{"leviathan-1": \{"numbering": [19, 14, 3], "notes": [[], [5, 9]], "jams": 0,
-      "hints": 0, "is_solved": false}}, "latest": \{"ship": "leviathan", "number": 1}}
-      """,
-  )
+  put_save(tab, """
+    \{"records": \{"leviathan-1": \{"numbering": [19, 14, 3], "notes": [[], [5, 9]], "jams": 0,
+    "hints": 0, "is_solved": false}}, "latest": \{"ship": "leviathan", "number": 1}}
+    """)
   tab.visit("/")
   expect tally(tab) == "VQD.P.CKM....U.AS..." and marks_on(tab, "#plan", "B") == "6,10"
-  expect tab.texts(css("#ashore")) == ["3 of 20 ashore"]
+  expect ashore(tab) == "3 of 20 ashore"
 }
 
 test "a solved job is counted, stays solved, and is passed over on coming back to its ship" {
@@ -126,10 +125,10 @@ test "two tabs share a job's sheet, and Undo in one never erases the other's wor
 
 test "two tabs that write at the same moment both keep their work" {
   (address, letter, number, expected) = each(
-    ("/?ship=coaster&job=3", "C", 1, ("BH.J.....", "CL.D...HB..E")),
+    (coaster, "C", 1, ("BH.J.....", "CL.D...HB..E")),
     ("/", "F", 3, ("BHFJ.....", "BHFJ.....")),
   )
-  (first, second) = (open_tab("/?ship=barge&job=1"), open_tab(address))
+  (first, second) = (open_tab(barge), open_tab(address))
   pick(first, "B")
   pick(second, letter)
   press_number(first, 1)
@@ -147,7 +146,7 @@ test "a change keeps what another tab has saved, even if this one hasn't heard o
     ("Undo", "BH.J..F.D"),
     ("Redo", "BH.J..F.D"),
   )
-  tab = open_tab("/?ship=barge&job=1")
+  tab = open_tab(barge)
   write(tab, "F", 7)
   press_number(tab, 8)
   tab.click("Undo")
@@ -157,23 +156,21 @@ test "a change keeps what another tab has saved, even if this one hasn't heard o
     \{"records": \{"barge-1": \{"numbering": [1, 7, null, 8, null, null, 5, null, 3]},
     "coaster-3": \{"numbering": [2]}}}
     """
-  tab.store(:local, "crane-drivers-tally", unheard, is_heard: false)
+  put_unheard_save(tab, unheard)
   tab.click(button)
   expect tally(tab) == expected
-  expect tally(open_tab("/?ship=coaster&job=3")) == "CL.D...HB..E"
+  expect tally(open_tab(coaster)) == "CL.D...HB..E"
 }
 
 test "writing a number that another tab has already written doesn't rub it out" {
-  tab = open_tab("/?ship=barge&job=1")
-  unheard = `{"records": {"barge-1": {"numbering": [1]}}}`
-  tab.store(:local, "crane-drivers-tally", unheard, is_heard: false)
+  tab = open_tab(barge)
+  put_unheard_save(tab, save_of("barge-1", `{"numbering": [1]}`))
   write(tab, "B", 1)
   expect tally(tab) == "BH.J....."
 }
 
 test "a change that another tab has already made, unheard, leaves the sheet as that tab has it" {
   set_time_limit(120s)
-  key = "crane-drivers-tally"
   tab = open_still_tab("/")
 
   // These leave A picked, with no marks, a note, a number, and a number over its note.
@@ -188,12 +185,12 @@ test "a change that another tab has already made, unheard, leaves the sheet as t
     start_afresh(tab)
     for press in "d 9 {start}".words() { tab.press(press) }
     tab.click(tool)
-    before = tab.stored(:local, key)
+    before = saved_text(tab)
     tab.click(button)
-    (after, marks) = (tab.stored(:local, key), tab.texts(css("#plan .box")))
+    (after, marks) = (saved_text(tab), tab.texts(css("#plan .box")))
 
-    tab.store(:local, key, before)
-    tab.store(:local, key, after, is_heard: false)
+    put_save(tab, before)
+    put_unheard_save(tab, after)
     tab.click(button)
     expect (tool, button, tab.texts(css("#plan .box"))) == (tool, button, marks)
   }
@@ -202,8 +199,10 @@ test "a change that another tab has already made, unheard, leaves the sheet as t
 test "undoing a clear brings back what another tab had saved, even if this one hadn't heard of it" {
   tab = open_tab("/")
   write(tab, "D", 9)
-  unheard = `{"records": {"barge-1": {"numbering": [1, 7, null, 8, null, null, null, null, 3]}}}`
-  tab.store(:local, "crane-drivers-tally", unheard, is_heard: false)
+  put_unheard_save(
+    tab,
+    save_of("barge-1", `{"numbering": [1, 7, null, 8, null, null, null, null, 3]}`),
+  )
   tab.click("Clear the sheet")
   tab.click("Undo")
   expect tally(tab) == "BH.J....D"
@@ -221,7 +220,7 @@ test "the keys for Undo and Redo don't erase another tab's work either" {
 }
 
 test "work on another job in another tab leaves this one alone" {
-  (first, second) = (open_tab("/"), open_tab("/?ship=coaster&job=3"))
+  (first, second) = (open_tab("/"), open_tab(coaster))
   write(first, "B", 1)
   write(second, "C", 1)
   wait(100ms)
@@ -230,18 +229,13 @@ test "work on another job in another tab leaves this one alone" {
 
 test "the game goes on if what's saved is damaged, or nothing can be saved" {
   tab = open_tab("/")
-  damaged = each("\{", `{"records": {"barge-1": {"numbering": [77, 0, 7, 7], "notes": [[-3]]}}}`)
-  tab.store(:local, "crane-drivers-tally", damaged)
-  tab.reload()
+  damaged = each("\{", save_of("barge-1", `{"numbering": [77, 0, 7, 7], "notes": [[-3]]}`))
+  reload_with_save(tab, damaged)
   expect tally(tab) == ".H.J....."
   tab.set_storage_full(true)
   write(tab, "B", 1)
   write(tab, "F", 3)
   expect tally(tab) == "BHFJ....."
-}
-
-fn certificate(tab: BrowserTab) -> List<Text> {
-  tab.texts(css("#certificate .stamp, #certificate p"))
 }
 
 test "a job done without a slip is stamped clean once the crane is through, and leads to the next" {

@@ -2,8 +2,9 @@
 import test_tabs { BrowserTab, css, open_tab, wait }
 
 import ./playing {
-  box_in, notice, open_begun_coaster, open_still_tab, pick, picked, press_all, saved_count, tally,
+  box_in, notice, open_begun_coaster, open_still_tab, pick, picked, press_all, tally,
 }
+import ./saved_work { jams, put_save, put_unheard_save, save_of, saved_text }
 
 with test_tabs
 
@@ -21,7 +22,7 @@ test "with the pencil in hand they pencil the next number, and never take it off
   pick(tab, "B")
   tab.click("Pencil 1 on B")
   expect (tally(tab), notes_on_a_and_b(tab)) == (".H.J.....", ["1", "1"])
-  expect tab.is_disabled("Pencil 1 on B") and saved_count(tab, "barge-1", "jams") == 0
+  expect tab.is_disabled("Pencil 1 on B") and jams(tab, "barge-1") == 0
   tab.click("Undo")
   expect notes_on_a_and_b(tab) == ["1", ""] and tab.is_enabled("Pencil 1 on B")
 }
@@ -42,11 +43,11 @@ test "pencilling the next number takes off the ink or chalk that covers it, as t
 test "no box that's ashore is pencilled, even if it's another tab that has sent it, unheard" {
   tab = open_tab("/")
   press_all(tab, ". b")
-  saved = `{"records": {"barge-1": {"numbering": [1]}}}`
-  tab.store(:local, "crane-drivers-tally", saved, is_heard: each(true, false))
+  saved = save_of("barge-1", `{"numbering": [1]}`)
+  if each(true, false) { put_save(tab, saved) } else { put_unheard_save(tab, saved) }
   tab.press("enter")
   expect tally(tab) == "BH.J....." and tab.is_disabled("Pick number 3")
-  expect tab.stored(:local, "crane-drivers-tally") == saved
+  expect saved_text(tab) == saved
 }
 
 test "a label refuses Enter and a double click with a notice, as it does a press in the tally" {

@@ -3,15 +3,14 @@ import json
 import test_tabs { BrowserTab, css, open_tab, wait }
 
 import ./playing {
-  box_in, marks_on, notice, open_begun_coaster, open_still_tab, pick, press_all, press_number,
-  radio, saved_count, tally, write,
+  Way, box_in, coaster, leviathan, make_b_number_1, marks_on, notice, open_begun_coaster,
+  open_still_tab, pick, press_all, press_number, radio, tally,
 }
 import ./rules/deal { deal }
+import ./saved_work { is_saved, jams, put_unheard_save, reload_with_save, save_of }
 import ./words
 
 with test_tabs
-
-const key = "crane-drivers-tally"
 
 // What a screen reader says for each box whose notes are showing.
 fn notes(tab: BrowserTab) -> List<Text> {
@@ -41,18 +40,7 @@ test "a taken number's notes go in every view, in one step for Undo, and its own
 test "every way of inking a number rubs out its notes, and one Undo brings them back" {
   tab = open_tab("/")
   press_all(tab, ". a 1 7 .")
-  match each("click", "digit", "Enter", "double click", "radio", "hint") {
-    "click" => write(tab, "B", 1)
-    "digit" => press_all(tab, "b 1")
-    "Enter" => press_all(tab, "b enter")
-    "double click" => tab.double_click(box_in("#aboard", "B"))
-    "radio" => {
-      pick(tab, "B")
-      tab.click("Make B number 1")
-    }
-    else => tab.click("Hint")
-  }
-
+  if each(false, true) { tab.click("Hint") } else { make_b_number_1(tab, each(Way.all)) }
   expect tally(tab) == "BH.J....." and notes(tab) == ["Box A, maybe 7"]
   tab.click("Undo")
   expect tally(tab) == ".H.J....." and notes(tab) == ["Box A, maybe 1, 7"]
@@ -61,7 +49,7 @@ test "every way of inking a number rubs out its notes, and one Undo brings them 
 test "a wrong number rubs out its notes too, and they stay gone when a hint rubs it out" {
   tab = open_tab("/")
   press_all(tab, ". a 1 7 b 1 . a 1")
-  expect radio(tab).starts_with("Jammed on turn 2.") and saved_count(tab, "barge-1", "jams") == 1
+  expect radio(tab).starts_with("Jammed on turn 2.") and jams(tab, "barge-1") == 1
   expect notes(tab) == []
   tab.click("Hint")
   expect tally(tab) == ".H.J....." and notes(tab) == ["Box A, maybe 1, 7"]
@@ -101,13 +89,12 @@ test "a note of a number that's already taken stays until that number is next gi
 
 test "an older save opens with its notes of numbers that are taken" {
   tab = open_tab("/")
-  tab.store(:local, key, `{"records": {"barge-1": {"numbering": [1], "notes": [[0,6], [], [0]]}}}`)
-  tab.reload()
+  reload_with_save(tab, save_of("barge-1", `{"numbering": [1], "notes": [[0,6], [], [0]]}`))
   expect tally(tab) == "BH.J....." and notes(tab) == ["Box A, maybe 1, 7", "Box C, maybe 1"]
 }
 
 test "a dropped number rubs out no notes, and nor does the first digit of a longer one" {
-  tab = open_tab("/?ship=coaster&job=3")
+  tab = open_tab(coaster)
   press_all(tab, ". k 1 enter 1 0 1 1 . g 1 3")
   expect notes(tab) == ["Box K, maybe 1, 10, 11"]
   press_all(tab, "1 0")
@@ -167,8 +154,8 @@ test "a number rubs out the note that another tab has only just pencilled, and l
 test "repeating a number that another tab has given, unheard, leaves the notes pencilled since" {
   tab = open_tab("/")
   pick(tab, "B")
-  saved = `{"records": {"barge-1": {"numbering": [1], "notes": [[0,6]]}}}`
-  tab.store(:local, key, saved, is_heard: false)
+  saved = save_of("barge-1", `{"numbering": [1], "notes": [[0,6]]}`)
+  put_unheard_save(tab, saved)
   tab.click(each("Make B number 1", css("#number-1")))
   expect tally(tab) == "BH.J....." and notes(tab) == ["Box A, maybe 1, 7"]
 }
@@ -178,9 +165,8 @@ test "with every note on a leviathan, inking it all in leaves each box a note of
   (order, labels) = (puzzle.solution.order, puzzle.clues.labels)
   every_note = json.encode(List.filled(20, List.filled_by(20, turn => turn)))
   part = "\{\"chalk\": {json.encode(order)}, \"notes\": {every_note}}"
-  tab = open_still_tab("/?ship=leviathan&job=1")
-  tab.store(:local, key, "\{\"records\": \{\"leviathan-1\": {part}}}")
-  tab.reload()
+  tab = open_still_tab(leviathan)
+  reload_with_save(tab, save_of("leviathan-1", part))
   tab.press("=")
   var left = List.filled(20, List<Int>())
   for turn, box in order {
@@ -188,7 +174,7 @@ test "with every note on a leviathan, inking it all in leaves each box a note of
   }
 
   expect tally(tab) == order.map(box => "{words.letter(box)}").join("")
-  expect (tab.stored(:local, key) else "").contains("\"notes\":{json.encode(left)}")
+  expect is_saved(tab, "\"notes\":{json.encode(left)}")
 }
 
 test "the help says that inking a number rubs out its notes" {

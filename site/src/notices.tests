@@ -1,6 +1,6 @@
 import test_tabs { BrowserTab, css, wait }
 
-import ./playing { notice, open_still_tab, picked, press_all, press_number, tally }
+import ./playing { leviathan, notice, open_still_tab, picked, press_all, press_number, tally }
 
 with test_tabs
 
@@ -34,7 +34,7 @@ test "at any size and scroll, just the latest notice shows, in sight and clear o
   set_time_limit(120s)
   (width, height) =
     each((340, 600), (375, 667), (667, 375), (700, 800), (920, 400), (1366, 650), (1366, 768))
-  tab = open_still_tab("/?ship=leviathan&job=1")
+  tab = open_still_tab(leviathan)
   tab.resize(width, height)
   places = tab.bounding_boxes(css("#tally, #tools"))
 

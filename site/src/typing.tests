@@ -2,18 +2,12 @@ import random
 import test_tabs { BrowserTab, css, role, wait }
 
 import ./playing {
-  box_in, notice, open_begun_coaster, open_still_tab, picked, press_all, press_number, saved_count,
-  tally,
+  box_in, coaster, leviathan, notice, open_begun_coaster, open_still_tab, picked, press_all,
+  press_number, tally,
 }
+import ./saved_work { jams, saved_text }
 
 with test_tabs
-
-const coaster = "/?ship=coaster&job=3"
-const leviathan = "/?ship=leviathan&job=1"
-
-fn saved_text(tab: BrowserTab) -> Text { tab.stored(:local, "crane-drivers-tally") else "" }
-
-fn jams(tab: BrowserTab) -> Int { saved_count(tab, "coaster-3", "jams") }
 
 fn waiting(digit: Int) -> Text { "{digit} is waiting for a second digit. Enter writes it." }
 
@@ -23,7 +17,7 @@ test "a first digit waits for as long as it takes to type the second" {
   wait(5s)
   expect (tally(tab), notice(tab)) == ("CLMD...HB..E", waiting(1))
   tab.press("0")
-  expect (tally(tab), jams(tab), notice(tab)) == ("CLMD...HBG.E", 0, "")
+  expect (tally(tab), jams(tab, "coaster-3"), notice(tab)) == ("CLMD...HBG.E", 0, "")
 }
 
 test "a number that the ship hasn't got is dropped, and so is a digit that's taken back" {
@@ -38,7 +32,7 @@ test "a number that the ship hasn't got is dropped, and so is a digit that's tak
     expect (key, tally(tab), picked(tab), notice(tab)) == (key, "CLMD...HB..E", "M", "")
   }
 
-  expect jams(tab) == 0
+  expect jams(tab, "coaster-3") == 0
 }
 
 test "the Undo and Rub out buttons only drop a waiting digit, however they're pressed" {
@@ -48,7 +42,8 @@ test "the Undo and Rub out buttons only drop a waiting digit, however they're pr
   for (keys, button) in [("g 1", "Undo"), ("1", "Rub out"), ("m 1", "Rub out")] {
     press_all(tab, keys)
     if how == "click" { tab.click(button) } else { tab.press_in(button, "space") }
-    expect (button, tally(tab), notice(tab), jams(tab)) == (button, "CLMD...HB..E", "", 0)
+    expect (button, tally(tab), notice(tab), jams(tab, "coaster-3"))
+      == (button, "CLMD...HB..E", "", 0)
   }
 
   // With no digit waiting, they act as usual.
@@ -154,7 +149,7 @@ test "Ctrl or ⌘ leaves a digit waiting while it's down, since Undo's key may f
   expect (tally(tab), notice(tab)) == ("CLMD...HB..E", waiting(1))
   tab.press("z")
   tab.key_up(modifier)
-  expect (tally(tab), notice(tab), jams(tab)) == ("CLMD...HB..E", "", 0)
+  expect (tally(tab), notice(tab), jams(tab, "coaster-3")) == ("CLMD...HB..E", "", 0)
 
   // By itself, it's a key like any other.
   press_all(tab, "1 {modifier}")
@@ -164,7 +159,7 @@ test "Ctrl or ⌘ leaves a digit waiting while it's down, since Undo's key may f
 test "on a keyboard that needs Shift for its digits, letting go of it late changes nothing" {
   tab = open_begun_coaster()
   press_all(tab, "1 shift+backspace 1 shift+escape 1 shift 0")
-  expect (tally(tab), jams(tab)) == ("CL.D...HBM.E", 0)
+  expect (tally(tab), jams(tab, "coaster-3")) == ("CL.D...HBM.E", 0)
 }
 
 test "Escape drops a waiting digit wherever the pointer rests, and tooltips still show afterward" {
