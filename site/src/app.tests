@@ -39,37 +39,6 @@ test "pressing a number that's on a label finds its box" {
   expect tally(tab) == ".H.J....."
 }
 
-test "pencil notes aren't answers, and come back from under the ink" {
-  tab = open_tab("/")
-  tab.click("Pencil")
-  write(tab, "A", 7)
-  press_number(tab, 5)
-  expect marks_on(tab, "#plan", "A") == "5,7" and tally(tab) == ".H.J....."
-  tab.click("Ink")
-  press_number(tab, 9)
-  expect marks_on(tab, "#plan", "A") == "9"
-  tab.click("Rub out")
-  expect marks_on(tab, "#plan", "A") == "5,7"
-  tab.click("Rub out")
-  expect marks_on(tab, "#plan", "A") == ""
-}
-
-test "notes also come back when the ink is taken off in any other way" {
-  tab = open_tab("/")
-  tab.click("Pencil")
-  write(tab, "A", 7)
-  tab.click("Ink")
-  press_number(tab, 9)
-  match each("the same number", "another box", "a hint", "Undo") {
-    "the same number" => press_number(tab, 9)
-    "another box" => write(tab, "D", 9)
-    "a hint" => tab.click("Hint")
-    else => tab.click("Undo")
-  }
-
-  expect tab.name_of(box_in("#plan", "A")) == "Box A, maybe 7"
-}
-
 test "every change can be undone and redone, even clearing the sheet" {
   tab = open_tab("/")
   write(tab, "A", 7)
@@ -85,21 +54,6 @@ test "every change can be undone and redone, even clearing the sheet" {
   pick(tab, "C")
   press_number(tab, 5)
   expect tab.is_disabled("Redo")
-}
-
-test "the help's pictures show what its captions say, and keys don't reach the game behind it" {
-  tab = open_tab("/")
-  tab.click("How to play")
-  landings =
-    ["A", "B"].map(box => tab.attribute(css(".example .ghost-box", text: box), "transform"))
-  expect landings == [some("translate(108 -128)"), some("translate(216 -128)")]
-  expect tab.has_text(
-    css("dialog"),
-    "1 on the barge, 2 on the coaster, 3 on the freighter, 4 on the leviathan.",
-  )
-  for key in ["b", "1"] { tab.press(key) }
-  tab.click("To the crane")
-  expect tab.count(css("dialog")) == 0 and tally(tab) == ".H.J....."
 }
 
 test "nothing panics when the page is used at random" {

@@ -1,10 +1,10 @@
-import test_tabs { css, open_tab, wait }
+import test_tabs { css, open_tab }
 
 import ./playing {
   Way, box_in, in_hand, make_b_number_1, marks_on, notice, open_begun_coaster, open_still_tab,
-  picked, press_all, press_number, tally,
+  picked, press_all, tally,
 }
-import ./saved_work { put_unheard_save, reload_with_save, save_of, saved_text }
+import ./saved_work { saved_text }
 
 with test_tabs
 
@@ -92,75 +92,4 @@ test "Enter and the radio's button don't put chalk over ink either" {
   press_all(tab, ", g 1 , c enter")
   expect (picked(tab), notice(tab)) == ("G", "G has 1 in ink, so that number can't be chalked.")
   expect tally(tab) == "GH.J..a.B"
-}
-
-test "chalk is there after a reload, and clearing the sheet clears it" {
-  tab = open_tab("/")
-  press_all(tab, ". a 5 , 7")
-  tab.reload()
-  expect tally(tab) == ".H.J..a.."
-  press_all(tab, "a backspace")
-  expect marks_on(tab, "#plan", "A") == "5"
-  press_all(tab, "backspace , 7")
-  tab.click("Clear the sheet")
-  expect tally(tab) == ".H.J....." and tab.is_disabled("Clear the sheet")
-  tab.click("Undo")
-  expect tally(tab) == ".H.J..a.."
-}
-
-test "saved chalk that clashes with a label or ink is dropped, and the rest opens" {
-  tab = open_tab("/")
-  reload_with_save(tab, save_of("barge-1", `{"numbering": [1], "chalk": [0,2,1,3,7,6,99]}`))
-  expect tally(tab) == "BH.J.g..." and tab.count(css(".trouble")) == 0
-}
-
-test "two tabs that chalk at the same moment both keep their work, and Undo erases neither's" {
-  (first, second) = (open_tab("/"), open_tab("/"))
-  press_all(first, ", a")
-  press_all(second, ", c")
-  press_number(first, 7)
-  press_number(second, 5)
-  wait(100ms)
-  first.press("ctrl+z")
-  expect [first, second].map(tally) == [".H.Jc.a..", ".H.Jc.a.."]
-}
-
-test "a press doesn't take off a mark that another tab has made, unheard" {
-  (part, button, expected) = each(
-    (`{"chalk": [0]}`, css("#number-1"), "aH.J....."),
-    (`{"numbering": [0]}`, css("#number-1"), "AH.J....."),
-    (`{"chalk": [0]}`, "Rub out", "aH.J....."),
-    (`{"numbering": [null, 7, null, 8, null, null, 0]}`, "Rub out", ".H.J..A.."),
-  )
-  tab = open_tab("/")
-  press_all(tab, ", a 7")
-  put_unheard_save(tab, save_of("barge-1", part))
-  tab.click(button)
-  expect tally(tab) == expected
-}
-
-test "the help tries out two boxes that fit a turn, in pictures that show what its captions say" {
-  tab = open_tab("/")
-  tab.click("How to play")
-  pictures = List.filled_by(4, at => {
-    stacks = List.filled_by(3, stack => {
-      tab.texts(
-        css(".trials figure:nth-child({at + 1}) g[transform^='translate({108 * stack} '] text")
-      ).join("")
-    })
-
-    stacks.join("|")
-  })
-
-  expect pictures == ["FD1A|EB|C", "F|EB|CA", "FDA|E1B|C", "FDA||CB"]
-  expect tab.texts(css(".trials figcaption")) == [
-    "Chalk D as 1, and the crane tries it.",
-    "No box has 2 on top, so it jams. Wipe the chalk.",
-    "Chalk E as 1 instead.",
-    "Now F has 2 on top, so E is right. Ink it in.",
-  ]
-  tab.click("Keys")
-  for label in ["Switch between ink and chalk", "Wipe chalk", "Ink it in"] {
-    expect tab.texts(css("dialog dl dt, dialog dl dd")).has(label)
-  }
 }

@@ -1,4 +1,4 @@
-// A click acts on what it was aimed at, however the page moves.
+// A click writes a waiting digit and acts on what it was aimed at, however that moves the page.
 import test_tabs { BrowserTab, css, wait }
 
 import ./playing {

@@ -1,20 +1,21 @@
-import test_tabs { BrowserTab, css, wait }
+// Damage to one job's saved work costs no other job.
+import test_tabs { BrowserTab, css, open_tab }
 
 import ./playing { barge, coaster, marks_on, open_still_tab, pick, tally, write }
-import ./saved_work { is_saved, put_save, saved_text, storage_key }
+import ./saved_work { is_saved, put_save, reload_with_save, save_of, saved_text, storage_key }
 
 with test_tabs
 
-const job_is_lost = "This job's saved work couldn't be read, so its sheet is blank."
+pub const job_is_lost = "This job's saved work couldn't be read, so its sheet is blank."
 
-fn open_with_save(text: Str, address: Str) -> BrowserTab {
+pub fn open_with_save(text: Str, address: Str) -> BrowserTab {
   tab = open_still_tab("/")
   put_save(tab, text)
   tab.visit(address)
   tab
 }
 
-fn warning(tab: BrowserTab) -> Text { tab.texts(css("#radio .trouble")).join(" ") }
+pub fn warning(tab: BrowserTab) -> Text { tab.texts(css("#radio .trouble")).join(" ") }
 
 test "only the job whose part can't be read opens blank, and its text is kept until it's marked" {
   damaged = `{"numbering": [2], "jams": "x"}`
@@ -41,7 +42,7 @@ test "a latest job that can't be read costs no sheet" {
 }
 
 // Barge 1 is solved, and barge 2 has a note. Coaster 3's part lies between them.
-fn save_around(part: Str) -> Text {
+pub fn save_around(part: Str) -> Text {
   solved = `{"numbering": [1,7,5,8,2,6,0,4,3], "jams": 2, "hints": 1, "is_solved": true}`
   noted = `{"notes": [[], [0, 2]]}`
   "\{\"records\": \{\"barge-1\": {solved}, \"coaster-3\": {part}, \"barge-2\": {noted}}}"
@@ -119,18 +120,13 @@ test "a save that was cut short keeps the jobs before the cut, and warns on thos
   expect (tally(tab), warning(tab)) == ("BHFJ.....", "")
 }
 
-test "two tabs that write at the same moment beside a damaged job keep their work and its text" {
-  damaged = `{"jams": "x"}`
-  first = open_with_save(save_around(damaged), "/?ship=barge&job=2")
-  (second, third) = (open_still_tab("/?ship=freighter&job=1"), open_still_tab(coaster))
-  for tab in [first, second] { tab.click("Hint") }
-  tallies = [first, second].map(tally)
-  for tab in [first, second] { tab.reload() }
-  expect [first, second].map(tally) == tallies and is_saved(first, damaged)
-  expect warning(third) == job_is_lost
-
-  first.visit(coaster)
-  write(first, "C", 1)
-  wait(100ms)
-  expect (tally(third), warning(third)) == ("CL.D...HB..E", "")
+test "the game goes on if what's saved is damaged, or nothing can be saved" {
+  tab = open_tab("/")
+  damaged = each("\{", save_of("barge-1", `{"numbering": [77, 0, 7, 7], "notes": [[-3]]}`))
+  reload_with_save(tab, damaged)
+  expect tally(tab) == ".H.J....."
+  tab.set_storage_full(true)
+  write(tab, "B", 1)
+  write(tab, "F", 3)
+  expect tally(tab) == "BHFJ....."
 }

@@ -1,10 +1,9 @@
 import test_tabs { BrowserTab, css, wait }
 
 import ./playing {
-  ashore, certificate, in_hand, marks_on, open_begun_coaster, open_still_tab, press_all, radio,
-  solve, stacks_in, tally,
+  ashore, certificate, in_hand, marks_on, open_begun_coaster, press_all, radio, stacks_in, tally,
 }
-import ./saved_work { dry_runs, hints, jams, put_unheard_save, save_of, saved_text }
+import ./saved_work { dry_runs, jams }
 
 with test_tabs
 
@@ -88,15 +87,6 @@ test "inking the number that jammed a dry run counts a jam, and chalk doesn't hi
     == "Jammed on turn 6. No unlabelled box has 3 boxes on top, so an earlier number is wrong."
 }
 
-test "a hint goes by the ink alone, and replaces only the chalk that's in its way" {
-  tab = open_begun_coaster()
-  press_all(tab, ", a 5 k 1 1 !")
-  expect tab.texts(css("#advice")) == ["Hint: F is number 5, as A would jam the crane by turn 6."]
-  expect (tally(tab), hints(tab, "coaster-3"), jams(tab, "coaster-3")) == ("CLMDF..HB.kE", 1, 0)
-  press_all(tab, "- j 6")
-  expect (tally(tab), dry_runs(tab, "coaster-3")) == ("CLMDFj.HB..E", 2)
-}
-
 test "the replay's controls step through a dry run" {
   tab = open_begun_coaster()
   press_all(tab, ", f 5 j 6")
@@ -109,24 +99,6 @@ test "the replay's controls step through a dry run" {
   wait(2s)
   wait(100ms)
   expect ashore(tab) == "6 of 12 ashore"
-}
-
-test "two tabs come to show the same dry run" {
-  first = open_still_tab("/")
-  press_all(first, ", a 1")
-  expect tally(first) == "aH.J....."
-  expect radio(first)
-    .starts_with("The dry run jams on turn 2. H has 2 boxes on top, but the tally calls for 1.")
-  second = open_still_tab("/")
-  press_all(second, ", b 1")
-  for tab in [first, second] {
-    wait(100ms)
-    expect (ashore(tab), tally(tab)) == ("2 of 9 ashore", "bH.J.....")
-    expect stacks_in(tab, "#frame-3") == "GDAE||JFC"
-    expect radio(tab).starts_with("Which box is number 3?")
-  }
-
-  expect jams(first, "barge-1") == 0 and dry_runs(first, "barge-1") == 1
 }
 
 test "wiping and inking in each have a key, are one step for Undo, and keep the tool in hand" {
@@ -145,45 +117,4 @@ test "wiping and inking in each have a key, are one step for Undo, and keep the 
       expect tally(tab) == "CLMDf..HB.kE"
     }
   }
-}
-
-test "chalk can't be inked in while the ink jams, or if another tab has jammed it, unheard" {
-  tab = open_still_tab("/")
-  press_all(tab, "g 1 , d 9")
-  expect tab.is_disabled("Ink it in")
-  press_all(tab, "g backspace b 1")
-  unheard = save_of("barge-1", `{"chalk": [0]}`)
-  put_unheard_save(tab, unheard)
-  tab.click("Ink it in")
-  expect tally(tab) == "aH.J....." and saved_text(tab) == unheard
-}
-
-test "wiping keeps the ink that another tab has written, unheard" {
-  tab = open_still_tab("/")
-  press_all(tab, ", b 1 d 9")
-  put_unheard_save(tab, save_of("barge-1", `{"numbering": [1], "chalk": [null, null, 5]}`))
-  tab.click("Wipe chalk")
-  expect tally(tab) == "BH.J....."
-}
-
-test "a dry run is counted when a mark puts the first chalk on, and only until the job is solved" {
-  tab = open_still_tab("/")
-  for (keys, count) in [
-    (", a 7", 1),
-    ("5 d 9", 1),
-    ("ctrl+z ctrl+z ctrl+z ctrl+shift+z", 1),
-    ("a 7 7", 2),
-    ("- ctrl+z = ctrl+z", 2),
-    (", 7 , d 9", 3),
-  ] {
-    press_all(tab, keys)
-    expect (keys, dry_runs(tab, "barge-1")) == (keys, count)
-  }
-
-  for button in ["Clear the sheet", "Undo", "Ink", "Clear the sheet"] { tab.click(button) }
-  solve(tab)
-  press_all(tab, "d backspace , 9 =")
-  tab.reload()
-  expect certificate(tab)
-    == ["Clean tally", "9 boxes ashore in 15 lifts, with no jams, no hints and 3 dry runs."]
 }

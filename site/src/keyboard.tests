@@ -1,7 +1,7 @@
 import test_tabs { BrowserTab, css, open_tab, wait }
 
 import ./playing {
-  ashore, box_in, coaster, leviathan, marks_on, open_still_tab, pick, press_all, solve, tally,
+  ashore, box_in, coaster, marks_on, open_still_tab, pick, press_all, solve, tally,
 }
 import ./saved_work { start_afresh }
 
@@ -15,38 +15,6 @@ test "a letter and a digit write a number, and Enter writes the next one" {
   expect tally(tab) == "BH.J....D"
   press_all(tab, "ctrl+z . a 7 0 z escape 5")
   expect tally(tab) == "BHFJ....D" and marks_on(tab, "#plan", "A") == "7"
-}
-
-test "the first digit of a longer number doesn't take that number from its box" {
-  tab = open_tab(coaster)
-  press_all(tab, "c 1 a 1 0")
-  wait(2s)
-  expect tally(tab) == "CL.D...HBA.E"
-}
-
-test "the biggest ship's last number can be typed" {
-  tab = open_tab(leviathan)
-  press_all(tab, "f 2 0")
-  expect tally(tab) == ".Q..P.CKM....U.AS..F"
-}
-
-test "a lone 1 goes on its own box, whatever ends it" {
-  tab = open_tab(coaster)
-  press_all(tab, "c 1")
-  match each("letter", "enter", "click") {
-    "letter" => tab.press("a")
-    "enter" => tab.press("enter")
-    else => pick(tab, "A")
-  }
-
-  expect tally(tab) == "CL.D...HB..E"
-}
-
-test "a lone 1 goes on the picked box, even when another has the focus" {
-  tab = open_tab(coaster)
-  press_all(tab, "c tab 1 {each("enter", "space")}")
-  wait(1s)
-  expect tally(tab) == "CL.D...HB..E"
 }
 
 // Every mark on the sheet, and the letter of the box that's picked.
@@ -88,13 +56,6 @@ test "Enter or Space on a box that isn't picked only picks it" {
   pick(tab, "A")
   tab.press_in(box_in("#plan", "B"), each("enter", "shift+enter", "space"))
   expect tally(tab) == ".H.J....." and tab.is_enabled("Make B number 1")
-}
-
-test "a double click gives a box the next number, unless it has already left" {
-  tab = open_tab("/")
-  tab.double_click(box_in("#aboard", "B"))
-  tab.double_click(box_in("#plan", "B"))
-  expect tally(tab) == "BH.J....."
 }
 
 test "keys work after changing jobs, and ask for hints and step the replay" {

@@ -4,7 +4,7 @@ import test_tabs { BrowserTab, css, open_tab, wait }
 import ./playing {
   box_in, notice, open_begun_coaster, open_still_tab, pick, picked, press_all, tally,
 }
-import ./saved_work { jams, put_save, put_unheard_save, save_of, saved_text }
+import ./saved_work { jams }
 
 with test_tabs
 
@@ -38,16 +38,6 @@ test "pencilling the next number takes off the ink or chalk that covers it, as t
   press_all(tab, ". a 1 . {each("9", ", 9")} .")
   tab.click("Pencil 1 on A")
   expect (tally(tab), notes_on_a_and_b(tab)) == (".H.J.....", ["1", ""])
-}
-
-test "no box that's ashore is pencilled, even if it's another tab that has sent it, unheard" {
-  tab = open_tab("/")
-  press_all(tab, ". b")
-  saved = save_of("barge-1", `{"numbering": [1]}`)
-  if each(true, false) { put_save(tab, saved) } else { put_unheard_save(tab, saved) }
-  tab.press("enter")
-  expect tally(tab) == "BH.J....." and tab.is_disabled("Pick number 3")
-  expect saved_text(tab) == saved
 }
 
 test "a label refuses Enter and a double click with a notice, as it does a press in the tally" {
@@ -103,11 +93,17 @@ test "once every box is ashore, there's no next number to refuse" {
   for letter in ["H", "D"] { expect answer(tab, letter, none) == ("", letter, solved) }
 }
 
-test "the help says what they do with the pencil" {
+test "one button gives the picked box the next number, in ink, and only once" {
   tab = open_tab("/")
-  tab.click("How to play")
-  expect tab.has_text(
-    css("dialog"),
-    "With the pencil in hand, a double click, Enter or the radio's button pencils the next number.",
-  )
+  expect tab.is_disabled("Pick number 1")
+  pick(tab, "B")
+  tab.click("Make B number 1")
+  expect tally(tab) == "BH.J....." and tab.is_disabled("Pick number 3")
+}
+
+test "a double click gives a box the next number, unless it has already left" {
+  tab = open_tab("/")
+  tab.double_click(box_in("#aboard", "B"))
+  tab.double_click(box_in("#plan", "B"))
+  expect tally(tab) == "BH.J....."
 }

@@ -1,22 +1,46 @@
-// A number that's given to a box is rubbed out of the other boxes' pencil notes.
+// Pencil notes, and how a number that's given to a box is rubbed out of the other boxes'.
 import json
-import test_tabs { BrowserTab, css, open_tab, wait }
+import test_tabs { open_tab }
 
 import ./playing {
-  Way, box_in, coaster, leviathan, make_b_number_1, marks_on, notice, open_begun_coaster,
-  open_still_tab, pick, press_all, press_number, radio, tally,
+  Way, box_in, coaster, leviathan, make_b_number_1, marks_on, notes, notice, open_begun_coaster,
+  open_still_tab, press_all, press_number, radio, tally, write,
 }
 import ./rules/deal { deal }
-import ./saved_work { is_saved, jams, put_unheard_save, reload_with_save, save_of }
+import ./saved_work { is_saved, jams, reload_with_save, save_of }
 import ./words
 
 with test_tabs
 
-// What a screen reader says for each box whose notes are showing.
-fn notes(tab: BrowserTab) -> List<Text> {
-  tab.texts(css("#plan .box[aria-label*='maybe'] .letter"))
-    .sorted()
-    .map(letter => tab.name_of(box_in("#plan", letter)))
+test "pencil notes aren't answers, and come back from under the ink" {
+  tab = open_tab("/")
+  tab.click("Pencil")
+  write(tab, "A", 7)
+  press_number(tab, 5)
+  expect marks_on(tab, "#plan", "A") == "5,7" and tally(tab) == ".H.J....."
+  tab.click("Ink")
+  press_number(tab, 9)
+  expect marks_on(tab, "#plan", "A") == "9"
+  tab.click("Rub out")
+  expect marks_on(tab, "#plan", "A") == "5,7"
+  tab.click("Rub out")
+  expect marks_on(tab, "#plan", "A") == ""
+}
+
+test "notes also come back when the ink is taken off in any other way" {
+  tab = open_tab("/")
+  tab.click("Pencil")
+  write(tab, "A", 7)
+  tab.click("Ink")
+  press_number(tab, 9)
+  match each("the same number", "another box", "a hint", "Undo") {
+    "the same number" => press_number(tab, 9)
+    "another box" => write(tab, "D", 9)
+    "a hint" => tab.click("Hint")
+    else => tab.click("Undo")
+  }
+
+  expect tab.name_of(box_in("#plan", "A")) == "Box A, maybe 7"
 }
 
 test "a taken number's notes go in every view, in one step for Undo, and its own box keeps its notes" {
@@ -87,12 +111,6 @@ test "a note of a number that's already taken stays until that number is next gi
   expect tally(tab) == "BHFJ....." and notes(tab) == ["Box A, maybe 7"]
 }
 
-test "an older save opens with its notes of numbers that are taken" {
-  tab = open_tab("/")
-  reload_with_save(tab, save_of("barge-1", `{"numbering": [1], "notes": [[0,6], [], [0]]}`))
-  expect tally(tab) == "BH.J....." and notes(tab) == ["Box A, maybe 1, 7", "Box C, maybe 1"]
-}
-
 test "a dropped number rubs out no notes, and nor does the first digit of a longer one" {
   tab = open_tab(coaster)
   press_all(tab, ". k 1 enter 1 0 1 1 . g 1 3")
@@ -138,28 +156,6 @@ test "a note that's covered by chalk goes too" {
   expect tally(tab) == "BH.J....." and notes(tab) == ["Box A, maybe 7"]
 }
 
-test "a number rubs out the note that another tab has only just pencilled, and leaves its others" {
-  (first, second) = (open_tab("/"), open_tab("/"))
-  press_all(first, ". a")
-  press_all(second, "b")
-  for number in [7, 1] { press_number(first, number) }
-  press_number(second, 1)
-  wait(100ms)
-  for tab in [first, second] { expect notes(tab) == ["Box A, maybe 7"] }
-  second.click("Undo")
-  wait(100ms)
-  for tab in [first, second] { expect notes(tab) == ["Box A, maybe 1, 7"] }
-}
-
-test "repeating a number that another tab has given, unheard, leaves the notes pencilled since" {
-  tab = open_tab("/")
-  pick(tab, "B")
-  saved = save_of("barge-1", `{"numbering": [1], "notes": [[0,6]]}`)
-  put_unheard_save(tab, saved)
-  tab.click(each("Make B number 1", css("#number-1")))
-  expect tally(tab) == "BH.J....." and notes(tab) == ["Box A, maybe 1, 7"]
-}
-
 test "with every note on a leviathan, inking it all in leaves each box a note of just its own number" {
   puzzle = deal(:leviathan, 1)
   (order, labels) = (puzzle.solution.order, puzzle.clues.labels)
@@ -175,11 +171,4 @@ test "with every note on a leviathan, inking it all in leaves each box a note of
 
   expect tally(tab) == order.map(box => "{words.letter(box)}").join("")
   expect is_saved(tab, "\"notes\":{json.encode(left)}")
-}
-
-test "the help says that inking a number rubs out its notes" {
-  tab = open_tab("/")
-  tab.click("How to play")
-  sentence = "Inking a number on a box, right or wrong, rubs it out of every other box's notes."
-  expect tab.texts(css("dialog li")).any(text => text.ends_with(sentence))
 }

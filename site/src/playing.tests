@@ -75,6 +75,13 @@ pub fn marks_on(tab: BrowserTab, drawing: Str, letter: Str) -> Text {
   tab.texts(css("{drawing} .box[aria-label^='Box {letter}'] text:not(.letter)")).join(" ")
 }
 
+// What a screen reader says for each box whose notes are showing.
+pub fn notes(tab: BrowserTab) -> List<Text> {
+  tab.texts(css("#plan .box[aria-label*='maybe'] .letter"))
+    .sorted()
+    .map(letter => tab.name_of(box_in("#plan", letter)))
+}
+
 // The letters of each stack from the bottom up, with a bar between stacks.
 pub fn stacks_in(tab: BrowserTab, drawing: Str, count: Int = 3) -> Text {
   var stacks = List<Text>()

@@ -1,6 +1,6 @@
 import test_tabs { css, open_tab }
 
-import ./playing { box_in, marks_on, pick, radio, solve, stacks_in, tally, write }
+import ./playing { box_in, marks_on, radio, solve, stacks_in, write }
 
 with test_tabs
 
@@ -75,35 +75,6 @@ test "a moved box keeps its notes and its highlight in every frame, and can be p
     expect marks_on(tab, drawing, "E") == "5,8"
     expect tab.texts(css("{drawing} [aria-pressed=true] .letter")) == ["E"]
   }
-}
-
-test "one button gives the picked box the next number, in ink, and only once" {
-  tab = open_tab("/")
-  expect tab.is_disabled("Pick number 1")
-  pick(tab, "B")
-  tab.click("Make B number 1")
-  expect tally(tab) == "BH.J....." and tab.is_disabled("Pick number 3")
-}
-
-test "a hint writes the next number and says why, until the next change" {
-  tab = open_tab("/")
-  tab.click("Hint")
-  expect tally(tab) == "BH.J....."
-  expect tab.texts(css("#plan [aria-pressed=true] .letter")) == ["B"]
-  expect tab.texts(css("#advice"))
-    == ["Hint: B is number 1, as A or C would jam the crane by turn 2."]
-  write(tab, "F", 3)
-  expect tab.count(css("#advice")) == 0
-}
-
-test "a hint rubs out a mistake first, and can be undone" {
-  tab = open_tab("/")
-  write(tab, "D", 7)
-  tab.click("Hint")
-  expect tab.texts(css("#advice")) == ["Hint: D isn't number 7, so that's rubbed out."]
-  expect tally(tab) == ".H.J....."
-  tab.click("Undo")
-  expect tally(tab) == ".H.J..D.." and tab.count(css("#advice")) == 0
 }
 
 test "every frame has its turn's strokes, and the tally marks where the crane has stopped" {

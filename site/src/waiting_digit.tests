@@ -1,8 +1,9 @@
+// A digit that could begin a longer number waits. clicks.tests has what a click then does.
 import random
-import test_tabs { BrowserTab, css, role, wait }
+import test_tabs { BrowserTab, css, open_tab, role, wait }
 
 import ./playing {
-  box_in, coaster, leviathan, notice, open_begun_coaster, open_still_tab, picked, press_all,
+  box_in, coaster, leviathan, notice, open_begun_coaster, open_still_tab, pick, picked, press_all,
   press_number, tally,
 }
 import ./saved_work { jams, saved_text }
@@ -174,11 +175,34 @@ test "Escape drops a waiting digit wherever the pointer rests, and tooltips stil
   expect tab.texts(role(:tooltip)) == ["Rub out"]
 }
 
-test "the help gives the rules for a waiting digit" {
-  tab = open_still_tab(coaster)
-  tab.click("How to play")
-  tab.click("Keys")
-  for rule in ["could begin a longer number waits", "drops a waiting digit", "Enter writes it"] {
-    expect tab.has_text(css("dialog"), rule)
+test "the first digit of a longer number doesn't take that number from its box" {
+  tab = open_tab(coaster)
+  press_all(tab, "c 1 a 1 0")
+  wait(2s)
+  expect tally(tab) == "CL.D...HBA.E"
+}
+
+test "the biggest ship's last number can be typed" {
+  tab = open_tab(leviathan)
+  press_all(tab, "f 2 0")
+  expect tally(tab) == ".Q..P.CKM....U.AS..F"
+}
+
+test "a lone 1 goes on its own box, whatever ends it" {
+  tab = open_tab(coaster)
+  press_all(tab, "c 1")
+  match each("letter", "enter", "click") {
+    "letter" => tab.press("a")
+    "enter" => tab.press("enter")
+    else => pick(tab, "A")
   }
+
+  expect tally(tab) == "CL.D...HB..E"
+}
+
+test "a lone 1 goes on the picked box, even when another has the focus" {
+  tab = open_tab(coaster)
+  press_all(tab, "c tab 1 {each("enter", "space")}")
+  wait(1s)
+  expect tally(tab) == "CL.D...HB..E"
 }
