@@ -82,7 +82,7 @@ test "chalk is refused on a box or a number that has a label or ink, and a notic
   expect saved_text(tab) == saved
 }
 
-test "Enter and the radio's button don't put chalk over ink either" {
+test "Enter and the radio's button don't put chalk over ink" {
   tab = open_still_tab("/")
   press_all(tab, "b 9 , enter")
   expect notice(tab) == "B has 9 in ink, so that box can't be chalked."

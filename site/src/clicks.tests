@@ -25,7 +25,7 @@ test "a click on Chalk writes a waiting digit and takes up the chalk, though the
   expect radio(tab).starts_with("The dry run jams on turn 6.")
 }
 
-test "so do clicks on Hint, Pencil and a box, in a narrow window" {
+test "in a narrow window, a click on Hint, Pencil or a box writes a waiting digit and then acts" {
   set_time_limit(120s)
   (target, expected) = each(
     ("Hint", ("CLMD...HB..E", 1, "Ink", "M")),
@@ -105,7 +105,7 @@ test "a click on the truck picks the box that was there, and not one that the di
   expect (tally(tab), picked(tab)) == ("VAMTC.LDNQ..HG....P.", "C")
 }
 
-test "the right button writes a waiting digit too" {
+test "a right click writes a waiting digit" {
   tab = open_still_tab(coaster)
   press_all(tab, "c 1")
   tab.right_click(css("#report"))
@@ -120,7 +120,7 @@ test "the radio's button numbers no box that it didn't name when it was clicked"
   expect (tally(tab), jams(tab, "coaster-3")) == (".L.D...HB..E", 1)
 }
 
-test "nor does it replace the reason that the waiting digit was refused" {
+test "a click on the radio's button doesn't replace the reason that the waiting digit was refused" {
   tab = open_still_tab(leviathan)
   press_all(tab, "b 2")
   click_still(tab, "Make B number 1")

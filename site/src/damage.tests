@@ -33,7 +33,7 @@ test "only the job whose part can't be read opens blank, and its text is kept un
   expect (tally(tab), warning(tab)) == ("BHFJC....", "")
 }
 
-test "a latest job that can't be read costs no sheet" {
+test "a save whose latest job can't be read loses no sheet" {
   tab = open_with_save(
     `{"records": {"barge-1": {"numbering": [1,7,5]}}, "latest": {"ship": "tanker", "number": 1}}`,
     "/",
@@ -95,7 +95,7 @@ test "a job on a ship that this release hasn't got is kept for the release that 
   expect parts.all(part => is_saved(tab, part)) and warning(tab) == ""
 }
 
-test "if nothing can be read the page says so, and the first mark sets that text aside" {
+test "if no saved work can be read the page says so, and the first mark sets that text aside" {
   text = each("\{", "[]", `{"records": 7}`, `{"records": {"barge-1": {"numbering": [1,7`)
   tab = open_with_save(text, barge)
   expect warning(tab) == "Your saved work couldn't be read, so every job is blank."

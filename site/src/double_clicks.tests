@@ -19,7 +19,7 @@ fn double_click_behind_help(tab: BrowserTab, place: BoundingBox) {
   tab.double_click(css("dialog"))
 }
 
-test "a double click on the help's last button only closes it" {
+test "a double click on the help's last button only closes the help" {
   tab = open_still_tab("/")
   tab.resize(1366, each(768, 650))
   press_all(tab, "b 1 f 3 c 5 a")
@@ -30,7 +30,7 @@ test "a double click on the help's last button only closes it" {
   expect (tab.count(css("dialog")), tally(tab), jams(tab, "barge-1")) == (0, "BHFJC....", 0)
 }
 
-test "so does a double click outside it, over a box, and the next double click numbers its box" {
+test "a double click outside the help, over a box, only closes it, and the next numbers its box" {
   tab = open_still_tab("/")
   tab.resize(1366, 768)
   pick(tab, "A")

@@ -53,7 +53,7 @@ test "the help says that inking a number rubs out its notes" {
   expect tab.texts(css("dialog li")).any(text => text.ends_with(sentence))
 }
 
-test "the help says what they do with the pencil" {
+test "the help says that Enter, a double click and the radio's button pencil with the pencil" {
   tab = open_tab("/")
   tab.click("How to play")
   expect tab.has_text(

@@ -28,7 +28,7 @@ fn keys_but_digits() -> List<Text> {
   shortcuts + ["enter", "shift+enter", "space", "f", "z"]
 }
 
-test "a key that ends a number acts as it would after Enter, and one that drops it does no more" {
+test "a key that writes a waiting digit acts as after Enter, and one that drops it does no more" {
   set_time_limit(120s)
   (start, focused) = each(("c", "C"), ("c", "A"), ("escape", "A"))
   (hasty, patient) = (open_still_tab(coaster), open_still_tab(coaster, browser: "patient"))

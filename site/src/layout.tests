@@ -112,7 +112,7 @@ test "on a short phone, the stamp, its sentence, its link and the replay's contr
   expect faults_of_certificate(tab) == []
 }
 
-test "so they are on every ship, from 320 by 553 up, with the longest of sentences" {
+test "on every ship, from 320 by 553 up, the longest certificate and the controls are all whole" {
   set_time_limit(120s)
   ship = each(Ship.all)
   tab = open_still_tab("/?ship={ship.name}&job=9998", has_touch_screen: each(false, true))

@@ -12,7 +12,7 @@ fn notes_on_a_and_b(tab: BrowserTab) -> List<Text> {
   ["A", "B"].map(letter => tab.texts(css("#plan [aria-label^='Box {letter}'] .notes")).join(""))
 }
 
-test "with the pencil in hand they pencil the next number, and never take it off" {
+test "Enter, a double click and the radio's button pencil the next number, and never take it off" {
   tab = open_tab("/")
   tab.click("Pencil")
   tab.double_click(box_in("#plan", "A"))
@@ -27,7 +27,7 @@ test "with the pencil in hand they pencil the next number, and never take it off
   expect notes_on_a_and_b(tab) == ["1", ""] and tab.is_enabled("Pencil 1 on B")
 }
 
-test "the number that's pencilled is the one at which a dry run has stopped" {
+test "Enter pencils the number at which a dry run has stopped" {
   tab = open_begun_coaster()
   press_all(tab, ", f 5 . j enter")
   expect (tab.name_of(box_in("#plan", "J")), tally(tab)) == ("Box J, maybe 6", "CLMDf..HB..E")
@@ -93,7 +93,7 @@ test "once every box is ashore, there's no next number to refuse" {
   for letter in ["H", "D"] { expect answer(tab, letter, none) == ("", letter, solved) }
 }
 
-test "one button gives the picked box the next number, in ink, and only once" {
+test "the radio's button gives the picked box the next number, in ink, and only once" {
   tab = open_tab("/")
   expect tab.is_disabled("Pick number 1")
   pick(tab, "B")

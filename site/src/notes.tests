@@ -27,7 +27,7 @@ test "pencil notes aren't answers, and come back from under the ink" {
   expect marks_on(tab, "#plan", "A") == ""
 }
 
-test "notes also come back when the ink is taken off in any other way" {
+test "notes come back when the same number, another box, a hint or Undo takes the ink off them" {
   tab = open_tab("/")
   tab.click("Pencil")
   write(tab, "A", 7)
@@ -70,7 +70,7 @@ test "every way of inking a number rubs out its notes, and one Undo brings them 
   expect tally(tab) == ".H.J....." and notes(tab) == ["Box A, maybe 1, 7"]
 }
 
-test "a wrong number rubs out its notes too, and they stay gone when a hint rubs it out" {
+test "a wrong number rubs out its notes, and they stay gone when a hint rubs it out" {
   tab = open_tab("/")
   press_all(tab, ". a 1 7 b 1 . a 1")
   expect radio(tab).starts_with("Jammed on turn 2.") and jams(tab, "barge-1") == 1
@@ -79,7 +79,7 @@ test "a wrong number rubs out its notes too, and they stay gone when a hint rubs
   expect tally(tab) == ".H.J....." and notes(tab) == ["Box A, maybe 1, 7"]
 }
 
-test "a note that's covered by ink goes too, but not for a number that's refused" {
+test "a number rubs out a note of it that's covered by ink, unless that number is refused" {
   tab = open_tab("/")
   press_all(tab, ". a 1 7 . 7 h 1")
   expect notice(tab) == "Box H still has its label. Pick one that has lost it."
@@ -150,7 +150,7 @@ test "chalk rubs out no notes, and nor does an Ink it in that's refused" {
   expect tally(tab) == ".H.J....." and notes(tab) == ["Box A, maybe 1, 7", "Box B, maybe 1"]
 }
 
-test "a note that's covered by chalk goes too" {
+test "a number rubs out a note of it that's covered by chalk" {
   tab = open_tab("/")
   press_all(tab, ". a 1 7 , 7 , b 1 -")
   expect tally(tab) == "BH.J....." and notes(tab) == ["Box A, maybe 7"]

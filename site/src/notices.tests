@@ -76,7 +76,7 @@ test "a notice goes five seconds after the last press that raised it" {
   expect times_said(tab, pick_first) == 0
 }
 
-test "a save that fails is reported clear of the tally and tools too, until one succeeds" {
+test "a save that fails is reported clear of the tally and tools, until one succeeds" {
   unsaved = "Your changes couldn't be saved on this device."
   tab = open_still_tab("/")
   tab.resize(375, 667)

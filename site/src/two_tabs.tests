@@ -24,7 +24,7 @@ test "two tabs share a job's sheet, and Undo in one never erases the other's wor
   expect tally(first) == "BHFJ....." and first.is_disabled("Undo")
 }
 
-test "the keys for Undo and Redo don't erase another tab's work either" {
+test "the keys for Undo and Redo don't erase another tab's work" {
   (first, second) = (open_tab("/"), open_tab("/"))
   write(first, "B", 1)
   write(first, "D", 9)

@@ -54,7 +54,7 @@ test "the Undo and Rub out buttons only drop a waiting digit, however they're pr
   expect tally(tab) == "CLMD...HB..E"
 }
 
-test "those buttons drop a digit even when there's nothing to undo or rub out" {
+test "the Undo and Rub out buttons drop a digit even when there's nothing to undo or rub out" {
   (keys, button) = each(("g 1", "Undo"), ("1", "Rub out"))
   tab = open_still_tab(coaster)
   expect tab.is_disabled(button)
@@ -67,7 +67,7 @@ test "those buttons drop a digit even when there's nothing to undo or rub out" {
   expect tally(tab) == ".L.D..AHB..E"
 }
 
-test "on the leviathan a 2 waits as well, and 21 is dropped" {
+test "on the leviathan a 2 waits for a second digit, and 21 is dropped" {
   tab = open_still_tab(leviathan)
   press_all(tab, "f 2 1")
   expect tally(tab) == ".Q..P.CKM....U.AS..."
@@ -75,7 +75,7 @@ test "on the leviathan a 2 waits as well, and 21 is dropped" {
   expect tally(tab) == ".Q..P.CKM....U.AS..F"
 }
 
-test "numbers are typed in the same way in pencil" {
+test "a digit waits with the pencil in hand, as it does with ink" {
   tab = open_still_tab(coaster)
   press_all(tab, ". a 1 enter 3 1 1")
   expect tab.name_of(box_in("#plan", "A")) == "Box A, maybe 1, 3, 11"
