@@ -4,7 +4,7 @@ import test_tabs { BrowserTab, css, wait }
 import ./playing {
   box_in, coaster, in_hand, leviathan, notice, open_still_tab, picked, press_all, radio, tally,
 }
-import ./saved_work { hints, jams, put_save, saved_text }
+import ./saved_work { dry_runs, hints, jams, put_save, saved_text }
 
 with test_tabs
 
@@ -125,4 +125,26 @@ test "a click on the radio's button doesn't replace the reason that the waiting 
   press_all(tab, "b 2")
   click_still(tab, "Make B number 1")
   expect (notice(tab), picked(tab)) == ("2 is Q's label, and a label can't be changed.", "Q")
+}
+
+test "a click on Next job writes a waiting digit on the job that's left, and the next opens afresh" {
+  tab = open_still_tab(coaster)
+  tab.click("Chalk")
+  press_all(tab, "c 1")
+  tab.click("Next job")
+  expect (tally(tab), in_hand(tab), picked(tab), notice(tab)) == (".H..C.GD.B..", "Ink", "", "")
+  tab.click("Previous job")
+  expect (tally(tab), dry_runs(tab, "coaster-3")) == ("cL.D...HB..E", 1) and tab.is_disabled("Undo")
+}
+
+test "a click on the disabled Ink it in chalks a waiting digit and inks it, in two steps for Undo" {
+  tab = open_still_tab(coaster)
+  tab.resize(1366, 900)
+  tab.click("Chalk")
+  press_all(tab, "c 1")
+  expect tab.is_disabled("Ink it in")
+  press_at(tab, "Ink it in", each(false, true))
+  expect (tally(tab), in_hand(tab), dry_runs(tab, "coaster-3")) == ("CL.D...HB..E", "Chalk", 1)
+  tab.click("Undo")
+  expect tally(tab) == "cL.D...HB..E"
 }

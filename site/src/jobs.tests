@@ -1,7 +1,7 @@
 // Getting to a job, by its address or by the masthead's links.
-import test_tabs { css, open_tab }
+import test_tabs { BrowserTab, css, open_tab }
 
-import ./playing { ashore, coaster, open_still_tab, solve, tally, write }
+import ./playing { ashore, barge, certificate, coaster, open_still_tab, solve, tally, write }
 
 with test_tabs
 
@@ -83,4 +83,29 @@ test "a job that has only been begun isn't counted as solved" {
   tab = open_tab("/")
   write(tab, "B", 1)
   expect tab.texts(css(".ships small")) == ["9 boxes", "12 boxes", "16 boxes", "20 boxes"]
+}
+
+fn job_links(tab: BrowserTab) -> List<Str> {
+  ["Previous job", "Next job"].filter(label => tab.count(css("a[aria-label='{label}']")) == 1)
+}
+
+test "the last job has no link to a next, even on its certificate, and the first none to a previous" {
+  tab = open_tab("/?ship=barge&job=9999")
+  expect job_links(tab) == ["Previous job"]
+  for _ in 0..6 { tab.click("Hint") }
+  tab.click("Skip to the latest turn")
+  expect tally(tab) == "HBFEGCJAD" and tab.count(css("#certificate a")) == 0
+  expect certificate(tab)
+    == ["Tally agreed", "9 boxes ashore in 17 lifts, with no jams and 6 hints."]
+  tab.visit(barge)
+  expect job_links(tab) == ["Next job"]
+}
+
+test "a ship's link opens its first unsolved job, even if a later one has been solved" {
+  tab = open_tab("/?ship=barge&job=2")
+  for (job, solved) in [("Job 1", "1 solved"), ("Job 3", "2 solved")] {
+    while tab.count(css(".tick")) == 0 { tab.click("Hint") }
+    for ship in ["Coaster", "Barge"] { tab.click(css(".ships a", showing: ship)) }
+    expect (tab.texts(css("#job")), tab.texts(css(".ships small"))[0]) == ([job], solved)
+  }
 }

@@ -1,7 +1,8 @@
 import test_tabs { BrowserTab, css, open_tab, wait }
 
 import ./playing {
-  ashore, box_in, coaster, marks_on, open_still_tab, pick, press_all, solve, tally,
+  ashore, barge, box_in, coaster, marks_on, notice, open_still_tab, pick, picked, press_all, solve,
+  tally,
 }
 import ./saved_work { start_afresh }
 
@@ -15,6 +16,17 @@ test "a letter and a digit write a number, and Enter writes the next one" {
   expect tally(tab) == "BH.J....D"
   press_all(tab, "ctrl+z . a 7 0 z escape 5")
   expect tally(tab) == "BHFJ....D" and marks_on(tab, "#plan", "A") == "7"
+}
+
+test "a capital picks its box, but a letter of no box, a key with Alt or a first 0 does nothing" {
+  tab = open_tab(barge)
+  for key in ["shift+b", "i", "k", "alt+c", "alt+1", "0"] {
+    tab.press(key)
+    expect (key, picked(tab), tally(tab), notice(tab)) == (key, "B", ".H.J.....", "")
+  }
+
+  tab.press("1")
+  expect (tally(tab), notice(tab)) == ("BH.J.....", "")
 }
 
 // Every mark on the sheet, and the letter of the box that's picked.

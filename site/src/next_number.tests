@@ -2,7 +2,7 @@
 import test_tabs { BrowserTab, css, open_tab, wait }
 
 import ./playing {
-  box_in, notice, open_begun_coaster, open_still_tab, pick, picked, press_all, tally,
+  barge, box_in, notice, open_begun_coaster, open_still_tab, pick, picked, press_all, tally,
 }
 import ./saved_work { jams }
 
@@ -106,4 +106,20 @@ test "a double click gives a box the next number, unless it has already left" {
   tab.double_click(box_in("#aboard", "B"))
   tab.double_click(box_in("#plan", "B"))
   expect tally(tab) == "BH.J....."
+}
+
+test "while the crane is jammed, the radio's button offers the next number only in pencil" {
+  tab = open_tab(barge)
+  press_all(tab, "g 1")
+  for (target, label, is_enabled) in [
+    ("Ink", "Jammed", false),
+    ("Pencil", "Pencil 1 on G", true),
+    (box_in("#plan", "C"), "Pencil 1 on C", true),
+    ("Chalk", "Jammed", false),
+  ] {
+    tab.click(target)
+    button = css("#next-number")
+    expect (tab.texts(button), tab.is_enabled(button)) == ([label], is_enabled)
+    expect (tally(tab), jams(tab, "barge-1")) == ("GH.J.....", 1)
+  }
 }
