@@ -237,3 +237,20 @@ test "wiping keeps the ink that another tab has written, unheard" {
   tab.click("Wipe chalk")
   expect tally(tab) == "BH.J....."
 }
+
+test "Enter gives the number that the player saw was next, if they saw that the box lacked it" {
+  // The other tab's sheet has just D, as 9. This tab only takes that in if it has a mark to make.
+  (keys, expected) = each(
+    ("b 1 f", ".HFJ....D"),
+    ("b 7 ,", "bH.J....D"),
+    ("b 1", "BH.J....."),
+    ("g 1", "GH.J....."),
+    ("h", ".H.J....."),
+  )
+  tab = open_tab(barge)
+  press_all(tab, keys)
+  part = `{"numbering": [null, 7, null, 8, null, null, null, null, 3]}`
+  put_unheard_save(tab, save_of("barge-1", part))
+  tab.press("enter")
+  expect tally(tab) == expected
+}
