@@ -48,7 +48,7 @@ These are only tested.
 - Each control applies the right rule to the right sheet, and the page uses the answer (game.stet, crane.stet). That includes every way of inking rubbing out notes, the pencil writing no ink, and only ink counting a jam or solving a job.
 - All that's drawn or said: the strip and its marks for chalk, the crane's movements and their timing, and the words of the reports, the hints and the help. That includes a moved box showing its letter and its pencil notes in every view. drawings.tests plays a job on each ship, and reads every frame back against a plain crane.
 - Writing a save, reading an undamaged one, and rescuing jobs from one that's cut short or is no longer valid JSON. Damage that can still be read, such as a changed digit or a misspelled field, isn't noticed.
-- Undo, and its bringing notes back, two tabs at once, the keys and typed numbers, where a click or a double click lands, the notices, the address, when a jam, a hint or a dry run is counted, when "Ink it in" is available, and fitting a small screen. chalk_model.tests plays at random in ink, chalk and pencil, beside a plain model.
+- Undo, and its bringing notes back, two tabs at once, the keys and typed numbers, where a click or a double click lands, the notices, the address, when a jam, a hint or a dry run is counted, when "Ink it in" is available, and fitting a small screen. model.tests plays at random in ink, chalk and pencil, beside a plain model.
 
 ## Chalk
 
