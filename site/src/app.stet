@@ -37,8 +37,8 @@ view Page() at "/" {
 view Desk(job: Job) {
   var is_helping = false
   live play = game(job)
-  live gantry = crane.crane(@play.replay, not @play.sheet.is_blank())
-  live keys = keyboard(@play, @gantry)
+  live animation = crane.crane(@play.replay, not @play.sheet.is_blank())
+  live keys = keyboard(@play, @animation)
   live clicks = pointer(@play, @keys)
 
   <div
@@ -48,12 +48,12 @@ view Desk(job: Job) {
   >
     <Masthead job={job} on.help={@is_helping = true}/>
     <main class="ship-{job.ship.name}">
-      <Scene play={@play} gantry={@gantry}/>
+      <Scene play={@play} animation={@animation}/>
       <Radio play={@play}/>
       <Plan play={@play}/>
       <Tools play={@play} keys={@keys}/>
       <Tally play={@play}/>
-      <Strip play={@play} gantry={@gantry}/>
+      <Strip play={@play} animation={@animation}/>
       <Notice text={@keys.prompt else @play.notice}/>
     </main>
     if @is_helping { <Help on.close={@is_helping = false}/> }

@@ -14,7 +14,7 @@ import ./words { refusal }
 const time_for_a_notice = 5s
 
 // What the player is writing with.
-pub type Medium = ink | pencil | chalk
+pub type Tool = ink | pencil | chalk
 
 pub helper game(chosen: Job) {
   live puzzle = deal(chosen.ship, chosen.number)
@@ -32,7 +32,7 @@ pub helper game(chosen: Job) {
   pub live can_ink_in = @sheet.has_chalk() and not @standing.is_jam()
 
   pub var picked: BoxId? = none
-  pub var in_hand = Medium.ink
+  pub var in_hand = Tool.ink
   pub var notice: Text? = none
 
   // The history leads up to `own_sheet`. If another tab has changed the sheet since, Undo would
@@ -60,11 +60,11 @@ pub helper game(chosen: Job) {
 
   pub fn pick(box: BoxId?) { @picked = box }
 
-  pub fn take_up(medium: Medium) { @in_hand = medium }
+  pub fn take_up(tool: Tool) { @in_hand = tool }
 
   // Takes this up, or ink if it's already in hand.
-  pub fn switch(medium: Medium) {
-    @in_hand = if @in_hand == medium { :ink } else { medium }
+  pub fn switch(tool: Tool) {
+    @in_hand = if @in_hand == tool { :ink } else { tool }
   }
 
   pub action say(text: Text) {
@@ -107,8 +107,8 @@ pub helper game(chosen: Job) {
     if is_showing(box, turn) != was_showing { return }
     match @in_hand {
       :pencil => next.toggle_note(box, turn)
-      :ink | :chalk if was_showing => next.erase(box)
-      :ink => next.write(box, turn)
+      :ink | :chalk if was_showing => next.rub_out(box)
+      :ink => next.write_in_ink(box, turn)
       :chalk => next.write_in_chalk(box, turn)
     }
 
@@ -140,14 +140,14 @@ pub helper game(chosen: Job) {
     if lacks(box, turn) { mark(box, turn) }
   }
 
-  pub fn erase() {
+  pub fn rub_out() {
     box = @picked else return
     seen_numbers = (@sheet.turn_of(box), @sheet.chalked_turn_of(box))
     var next = newest_sheet()
 
     // If another tab has changed the number, this would rub out marks that the player hasn't seen.
     if (next.turn_of(box), next.chalked_turn_of(box)) != seen_numbers { return }
-    next.erase(box)
+    next.rub_out(box)
     change_to(next)
   }
 
@@ -155,8 +155,8 @@ pub helper game(chosen: Job) {
     var next = newest_sheet()
     offer = hint_for(@puzzle, next.numbering) else return
     match offer {
-      :rub_out(box, _) => next.erase(box)
-      :write(box, turn, _) => next.write(box, turn)
+      :rub_out(box, _) => next.rub_out(box)
+      :write(box, turn, _) => next.write_in_ink(box, turn)
     }
 
     @picked = offer.box()

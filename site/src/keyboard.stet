@@ -11,7 +11,7 @@ pub type Shortcut =
   | chalk
   | wipe
   | ink_in
-  | erase
+  | rub_out
   | unpick
   | undo
   | redo
@@ -24,7 +24,7 @@ pub const commands: List<Command<Shortcut>> = [
   Command { id: :chalk, label: "Switch between ink and chalk", keys: "," },
   Command { id: :wipe, label: "Wipe chalk", keys: "-" },
   Command { id: :ink_in, label: "Ink it in", keys: "=" },
-  Command { id: :erase, label: "Rub out", keys: "backspace" },
+  Command { id: :rub_out, label: "Rub out", keys: "backspace" },
   Command { id: :unpick, label: "Let go of the box", keys: "escape" },
   Command { id: :undo, label: "Undo", keys: "mod+z" },
   Command { id: :redo, label: "Redo", keys: "mod+shift+z" },
@@ -36,7 +36,7 @@ pub const commands: List<Command<Shortcut>> = [
 // A held key only goes on if each step can be taken back by its opposite.
 fn repeats(shortcut: Shortcut) -> Bool { shortcut is :undo | :redo | :back | :forward }
 
-pub helper keyboard(play: game, gantry: crane) {
+pub helper keyboard(play: game, animation: crane) {
   var listener = shortcuts.Listener()
 
   // A digit that may turn out to begin a longer number. Writing it at once would take that number
@@ -135,12 +135,12 @@ pub helper keyboard(play: game, gantry: crane) {
       :chalk => play.switch(:chalk)
       :wipe => play.wipe_chalk()
       :ink_in => play.ink_in()
-      :erase => play.erase()
+      :rub_out => play.rub_out()
       :unpick => play.pick(none)
       :undo => play.undo()
       :redo => play.redo()
-      :back => gantry.step_back()
-      :forward => gantry.step_forward()
+      :back => animation.step_back()
+      :forward => animation.step_forward()
       :hint => play.take_hint()
     }
   }

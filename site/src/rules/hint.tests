@@ -21,15 +21,15 @@ test "hints alone finish a job from any sheet, and look no further ahead than th
   puzzle = deal(ship, number)
   var sheet = Sheet(puzzle.clues.labels)
   for (box, turn) in guesses {
-    sheet.write(Int(box) % puzzle.size(), Int(turn) % puzzle.size())
+    sheet.write_in_ink(Int(box) % puzzle.size(), Int(turn) % puzzle.size())
   }
 
   while hint_for(puzzle, sheet.numbering) is some(hint) {
     match hint {
-      :rub_out(box, _) => sheet.erase(box)
+      :rub_out(box, _) => sheet.rub_out(box)
       :write(box, turn, rivals) => {
         expect rivals.all(rival => turn < rival.jam_turn <= turn + ship.foresight)
-        sheet.write(box, turn)
+        sheet.write_in_ink(box, turn)
       }
     }
   }

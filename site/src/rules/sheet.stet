@@ -110,8 +110,8 @@ pub fn Sheet.restore(
   for turn, answer in numbering {
     invariant sheet.has_saved_numbers(numbering, turn) and not sheet.has_chalk()
 
-    // `write` would rub out the notes that were pencilled after their number was taken.
-    if answer is some(box) { sheet.put_ink(box, turn) }
+    // `write_in_ink` would rub out the notes that were pencilled after their number was taken.
+    if answer is some(box) { sheet.write_in_ink_keeping_notes(box, turn) }
   }
 
   for turn, chalked in chalk {
@@ -221,7 +221,7 @@ pub fn Sheet.takes_chalk(self, box: BoxId, turn: Int) -> Bool {
 
 // Inks this turn's number on the box, in place of any that it had. Another box may lose it, and
 // it's rubbed out of every other box's notes.
-pub fn Sheet.write(edit self, box: BoxId, turn: Int) {
+pub fn Sheet.write_in_ink(edit self, box: BoxId, turn: Int) {
   claim if (old self).is_open(box, turn) {
     every other, was in old @numbering {
       @numbering[other] == if other == turn { some(box) } else if was == box { none } else { was }
@@ -255,11 +255,11 @@ pub fn Sheet.write(edit self, box: BoxId, turn: Int) {
   }
 
   before = @numbering
-  @put_ink(box, turn)
+  @write_in_ink_keeping_notes(box, turn)
   @rub_out_notes_taken_since(before)
 }
 
-fn Sheet.put_ink(edit self, box: BoxId, turn: Int) {
+fn Sheet.write_in_ink_keeping_notes(edit self, box: BoxId, turn: Int) {
   if not @is_open(box, turn) { return }
   @unnumber(box)
   @chalk[turn] = none
@@ -353,7 +353,7 @@ pub fn Sheet.toggle_note(edit self, box: BoxId, turn: Int) {
 
 // Rubs out the box's ink or chalk, which uncovers its notes. If it has no number, this rubs those
 // out.
-pub fn Sheet.erase(edit self, box: BoxId) {
+pub fn Sheet.rub_out(edit self, box: BoxId) {
   spec had_number = old @numbering.has(some(box)) or old @chalk.has(some(box))
   claim every other, turns in old @notes {
     if other == box and not had_number { @notes[other].is_empty() } else { @notes[other] == turns }

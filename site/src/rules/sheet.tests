@@ -2,37 +2,37 @@ fn sheet_with_a_label() -> Sheet { Sheet([none, 3, none, none]) }
 
 test "a number moves to the box that it's written on, and a box keeps only its latest" {
   var sheet = sheet_with_a_label()
-  sheet.write(0, 0)
-  sheet.write(1, 0)
+  sheet.write_in_ink(0, 0)
+  sheet.write_in_ink(1, 0)
   expect sheet.numbering == [some(1), some(3), none, none]
-  sheet.write(1, 2)
+  sheet.write_in_ink(1, 2)
   expect sheet.numbering == [none, some(3), some(1), none]
 }
 
 test "a label can't be changed, taken, pencilled over or rubbed out" {
   var sheet = sheet_with_a_label()
-  sheet.write(3, 0)
-  sheet.write(0, 1)
+  sheet.write_in_ink(3, 0)
+  sheet.write_in_ink(0, 1)
   sheet.toggle_note(3, 0)
   sheet.toggle_note(0, 1)
-  sheet.erase(3)
+  sheet.rub_out(3)
   expect sheet.is_blank()
 }
 
 test "notes stay in order, and come back when the ink over them is rubbed out" {
   var sheet = sheet_with_a_label()
   for turn in [3, 0, 2, 0] { sheet.toggle_note(1, turn) }
-  sheet.write(1, 0)
-  sheet.erase(1)
+  sheet.write_in_ink(1, 0)
+  sheet.rub_out(1)
   expect sheet.notes[1] == [2, 3] and sheet.turn_of(1) is none
-  sheet.erase(1)
+  sheet.rub_out(1)
   expect sheet.is_blank()
 }
 
 test "pencilling on a numbered box takes off the ink, and always leaves that note showing" {
   var sheet = sheet_with_a_label()
   sheet.toggle_note(1, 2)
-  sheet.write(1, 0)
+  sheet.write_in_ink(1, 0)
   sheet.toggle_note(1, 2)
   expect sheet.notes[1] == [2] and sheet.turn_of(1) is none
 }
@@ -46,7 +46,7 @@ test "saved marks that make no sense are left out" {
 
 test "chalk moves as ink does, and is refused on a label or ink" {
   var sheet = sheet_with_a_label()
-  sheet.write(2, 3)
+  sheet.write_in_ink(2, 3)
   for (box, turn) in [(0, 0), (1, 0), (1, 2), (3, 0), (0, 1), (2, 0), (0, 3)] {
     sheet.write_in_chalk(box, turn)
   }
@@ -58,7 +58,7 @@ test "chalk moves as ink does, and is refused on a label or ink" {
 test "ink replaces the chalk on its box and on its number, and other chalk stays" {
   var sheet = sheet_with_a_label()
   for (box, turn) in [(0, 0), (1, 2), (2, 3)] { sheet.write_in_chalk(box, turn) }
-  sheet.write(0, 2)
+  sheet.write_in_ink(0, 2)
   expect sheet.chalk == [none, none, none, some(2)]
   sheet = sheet.inked_in()
   expect sheet.numbering == [none, some(3), some(0), some(2)] and not sheet.has_chalk()
@@ -71,7 +71,7 @@ test "chalk covers a box's notes, and they're all there however it comes off" {
   sheet.write_in_chalk(1, 3)
   match each("pencil", "rub out", "wipe") {
     "pencil" => sheet.toggle_note(1, 2)
-    "rub out" => sheet.erase(1)
+    "rub out" => sheet.rub_out(1)
     else => sheet.wipe_chalk()
   }
 
@@ -85,16 +85,16 @@ test "saved chalk that clashes with a label or ink is dropped" {
   expect sheet.chalk == [none, none, none, none, some(4), none]
 }
 
-type Stroke = write | note | erase | chalk | wipe | ink_in
+type Stroke = ink | note | rub_out | chalk | wipe | ink_in
 type Index = Int where -1 <= it <= 4
 
 test "any sheet comes back as it was saved" (strokes: List<(Stroke, Index, Index)>) {
   var sheet = sheet_with_a_label()
   for (stroke, box, turn) in strokes {
     match stroke {
-      :write => sheet.write(box, turn)
+      :ink => sheet.write_in_ink(box, turn)
       :note => sheet.toggle_note(box, turn)
-      :erase => sheet.erase(box)
+      :rub_out => sheet.rub_out(box)
       :chalk => sheet.write_in_chalk(box, turn)
       :wipe => sheet.wipe_chalk()
       :ink_in => sheet = sheet.inked_in()

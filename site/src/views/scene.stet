@@ -6,16 +6,16 @@ import ../game { game }
 import ./container { Container, Stacks }
 import ./finish { Bunting, Certificate }
 import ./harbor { Harbor }
+import ./icon_button { IconButton }
 import ./scenery { Backdrop, Gantry, Hoist, Hull, Quay, Truck }
-import ./tools { Tool }
 
 const truck_range = 420.0
 
-pub view Scene(play: game, gantry: crane) {
+pub view Scene(play: game, animation: crane) {
   live harbor = Harbor.of(play.ship)
-  live pose = @harbor.pose(play.replay, gantry.playhead)
+  live pose = @harbor.pose(play.replay, animation.playhead)
 
-  is_over = play.is_finished and gantry.is_caught_up
+  is_over = play.is_finished and animation.is_caught_up
   top = @harbor.boom_y - 64.0
 
   <section id="scene" class.finished={play.is_finished} aria-label="The crane's replay">
@@ -49,30 +49,38 @@ pub view Scene(play: game, gantry: crane) {
       <Hoist harbor={@harbor} spreader={@pose.spreader}/>
     </svg>
     if is_over { <Certificate play={play}/> }
-    <Transport play={play} gantry={gantry}/>
+    <Transport play={play} animation={animation}/>
   </section>
 }
 
-view Transport(play: game, gantry: crane) {
-  is_at_start = gantry.playhead.turn == 0 and gantry.playhead.is_between_turns()
+view Transport(play: game, animation: crane) {
+  is_at_start = animation.playhead.turn == 0 and animation.playhead.is_between_turns()
 
   <div class="transport" role="group" aria-label="Replay">
-    <Tool
+    <IconButton
       label="Watch from the start"
       disabled={play.replay.turns() == 0}
-      on.click={gantry.watch_again()}
+      on.click={animation.watch_again()}
     >
       <Icon name={icons.rotate_ccw}/>
-    </Tool>
-    <Tool label="Back a turn" disabled={is_at_start} on.click={gantry.step_back()}>
+    </IconButton>
+    <IconButton label="Back a turn" disabled={is_at_start} on.click={animation.step_back()}>
       <Icon name={icons.step_back}/>
-    </Tool>
-    <span id="ashore">"{gantry.playhead.turn} of {play.clues.turns()} ashore"</span>
-    <Tool label="Forward a turn" disabled={gantry.is_caught_up} on.click={gantry.step_forward()}>
+    </IconButton>
+    <span id="ashore">"{animation.playhead.turn} of {play.clues.turns()} ashore"</span>
+    <IconButton
+      label="Forward a turn"
+      disabled={animation.is_caught_up}
+      on.click={animation.step_forward()}
+    >
       <Icon name={icons.step_forward}/>
-    </Tool>
-    <Tool label="Skip to the latest turn" disabled={gantry.is_caught_up} on.click={gantry.skip()}>
+    </IconButton>
+    <IconButton
+      label="Skip to the latest turn"
+      disabled={animation.is_caught_up}
+      on.click={animation.skip()}
+    >
       <Icon name={icons.fast_forward}/>
-    </Tool>
+    </IconButton>
   </div>
 }

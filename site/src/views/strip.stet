@@ -10,7 +10,7 @@ import ../words { letter }
 import ./container { Stacks, bay_width, box_height, box_width, stack_x, tier_y }
 import ./tally { Strokes }
 
-pub view Strip(play: game, gantry: crane) {
+pub view Strip(play: game, animation: crane) {
   task keep_latest_in_view {
     restart on play.replay.turns()
 
@@ -21,7 +21,7 @@ pub view Strip(play: game, gantry: crane) {
   <ol id="strip" aria-label="The bay before each turn">
     for turn in 0..play.clues.turns() {
       if play.replay.bays.get(turn) is some(bay) {
-        <Frame play={play} turn={turn} bay={bay} on.watch={gantry.show(turn, turn + 1)}/>
+        <Frame play={play} turn={turn} bay={bay} on.watch={animation.show(turn, turn + 1)}/>
       } else {
         <li class="frame unknown">
           <header>"Turn {turn + 1}"</header>

@@ -3,6 +3,7 @@ import icons { Icon }
 
 import ../game { game }
 import ../keyboard { keyboard }
+import ./icon_button { IconButton }
 
 pub view Tools(play: game, keys: keyboard) {
   <div id="tools">
@@ -18,18 +19,23 @@ pub view Tools(play: game, keys: keyboard) {
       </button>
     </div>
     <div class="edits">
-      <TakeBack keys={keys} label="Rub out" can_act={play.picked is not none} on.act={play.erase()}>
+      <TakeBack
+        keys={keys}
+        label="Rub out"
+        can_act={play.picked is not none}
+        on.act={play.rub_out()}
+      >
         <Icon name={icons.eraser}/>
       </TakeBack>
       <TakeBack keys={keys} label="Undo" can_act={play.can_undo} on.act={play.undo()}>
         <Icon name={icons.undo_2}/>
       </TakeBack>
-      <Tool label="Redo" disabled={not play.can_redo} on.click={play.redo()}>
+      <IconButton label="Redo" disabled={not play.can_redo} on.click={play.redo()}>
         <Icon name={icons.redo_2}/>
-      </Tool>
-      <Tool label="Clear the sheet" disabled={play.sheet.is_blank()} on.click={play.clear()}>
+      </IconButton>
+      <IconButton label="Clear the sheet" disabled={play.sheet.is_blank()} on.click={play.clear()}>
         <Icon name={icons.trash_2}/>
-      </Tool>
+      </IconButton>
     </div>
     <div class="endings" role="group" aria-label="End the dry run">
       <button disabled={not play.sheet.has_chalk()} on.click={play.wipe_chalk()}>
@@ -49,7 +55,7 @@ pub view Tools(play: game, keys: keyboard) {
 // While a digit is waiting, this only drops it. The page mustn't hear Space go down, or it would
 // write the digit first.
 view TakeBack(keys: keyboard, label: Str, can_act: Bool, children: view(), on.act) {
-  <Tool
+  <IconButton
     class="drops-digit"
     label={label}
     disabled={not can_act and keys.prompt is none}
@@ -57,9 +63,5 @@ view TakeBack(keys: keyboard, label: Str, can_act: Bool, children: view(), on.ac
     on.click={if not keys.drop_digit() { on.act() }}
   >
     children()
-  </Tool>
-}
-
-pub view Tool(label: Str, children: view(), ...button) {
-  <button class="ghost icon" aria-label={label} data-tip={label} ...>children()</button>
+  </IconButton>
 }
