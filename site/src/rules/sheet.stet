@@ -82,10 +82,19 @@ pub fn Sheet.restore(
   claim result.has_saved_notes(notes)
 
   // Each saved number goes back on its box, and a box that was saved with several keeps the last.
-  claim result.has_saved_numbers(numbering, numbering.size)
+  claim every turn, answer in result.numbering {
+    answer
+      == (if labels[turn] is none {
+        restored_box(numbering, numbering.size, labels, turn)
+      } else {
+        labels[turn]
+      })
+  }
 
   // So does each chalked one, unless it clashes with a label or ink.
-  claim result.has_saved_chalk(chalk, chalk.size)
+  claim every turn, chalked in result.chalk {
+    chalked == restored_box(chalk, chalk.size, result.numbering, turn)
+  }
 
   var sheet = Sheet(labels)
   for box, turns in notes {
@@ -108,14 +117,17 @@ pub fn Sheet.restore(
   }
 
   for turn, answer in numbering {
-    invariant sheet.has_saved_numbers(numbering, turn) and not sheet.has_chalk()
+    invariant not sheet.has_chalk()
+    invariant every at, inked in sheet.numbering {
+      labels[at] is not none or inked == restored_box(numbering, turn, labels, at)
+    }
 
     // `write_in_ink` would rub out the notes that were pencilled after their number was taken.
     if answer is some(box) { sheet.write_in_ink_keeping_notes(box, turn) }
   }
 
   for turn, chalked in chalk {
-    invariant sheet.has_saved_chalk(chalk, turn)
+    invariant every at, box in sheet.chalk { box == restored_box(chalk, turn, sheet.numbering, at) }
 
     if chalked is some(box) { sheet.write_in_chalk(box, turn) }
   }
@@ -132,32 +144,17 @@ spec fn Sheet.has_saved_notes(self, saved: [List<Int>]) -> Bool {
   }
 }
 
-// This goes by just the first `count` of the saved numbers.
-spec fn Sheet.has_saved_numbers(self, saved: Numbering, count: Int) -> Bool {
-  every turn, answer in @numbering {
-    if turn < count and saved.get(turn) is some(some(box)) and may_mark(@labels, box, turn) {
-      is_moved_later = any later in turn + 1..count {
-        saved.get(later) == some(some(box)) and may_mark(@labels, box, later)
-      }
-
-      if is_moved_later { answer is none } else { answer == box }
-    } else {
-      answer == @labels[turn]
+// The box that gets this turn's number back from the first `count` of the saved ones. A number that
+// clashes with `taken` is left out, and a box that was saved with several keeps the last.
+spec fn restored_box(saved: Numbering, count: Int, taken: Numbering, turn: Int) -> BoxId? {
+  if turn < count and saved.get(turn) is some(some(box)) and may_mark(taken, box, turn) {
+    is_moved_later = any later in turn + 1..count {
+      saved.get(later) == some(some(box)) and may_mark(taken, box, later)
     }
-  }
-}
 
-spec fn Sheet.has_saved_chalk(self, saved: Numbering, count: Int) -> Bool {
-  every turn, chalked in @chalk {
-    if turn < count and saved.get(turn) is some(some(box)) and may_mark(@numbering, box, turn) {
-      is_moved_later = any later in turn + 1..count {
-        saved.get(later) == some(some(box)) and may_mark(@numbering, box, later)
-      }
-
-      if is_moved_later { chalked is none } else { chalked == box }
-    } else {
-      chalked is none
-    }
+    if is_moved_later { none } else { box }
+  } else {
+    none
   }
 }
 
