@@ -3,10 +3,10 @@ import extra/undo
 
 import ./logbook
 import ./rules/bay { BoxId }
+import ./rules/change { Cause, Change }
 import ./rules/deal { deal }
 import ./rules/hint { Hint, hint_for }
 import ./rules/job { Job }
-import ./rules/progress { Progress }
 import ./rules/run { Run }
 import ./rules/sheet { Sheet }
 import ./words { refusal }
@@ -43,8 +43,13 @@ pub helper game(chosen: Job) {
   pub live can_redo = @history.can_redo() and @own_sheet == @sheet
 
   // The hint that made the latest change, if one did.
-  var last_hint: Hint? = none
-  pub live hint = if @own_sheet == @sheet { @last_hint } else { none }
+  var last_cause = Cause.by_hand
+
+  pub live hint: Hint? = if @last_cause is :hint(offer) and @own_sheet == @sheet {
+    offer
+  } else {
+    none
+  }
 
   // The next number is the one at which the crane has stopped. This is the picked box, if it could
   // have that from the tool in hand.
@@ -160,7 +165,7 @@ pub helper game(chosen: Job) {
     }
 
     @picked = offer.box()
-    change_to(next, by_hint: offer)
+    change_to(next, cause: :hint(offer))
   }
 
   pub fn wipe_chalk() {
@@ -181,12 +186,12 @@ pub helper game(chosen: Job) {
 
   pub fn undo() {
     logbook.catch_up()
-    if @can_undo and @history.undo(edit @own_sheet) { save() }
+    if @can_undo and @history.undo(edit @own_sheet) { save(:undo_or_redo) }
   }
 
   pub fn redo() {
     logbook.catch_up()
-    if @can_redo and @history.redo(edit @own_sheet) { save() }
+    if @can_redo and @history.redo(edit @own_sheet) { save(:undo_or_redo) }
   }
 
   // A save replaces the job's whole sheet, so a change that began from an older one would erase
@@ -196,26 +201,16 @@ pub helper game(chosen: Job) {
     @sheet
   }
 
-  fn change_to(take next: Sheet, take by_hint: Hint? = none) {
+  fn change_to(take next: Sheet, cause: Cause = :by_hand) {
     if next == @sheet { return }
     if @own_sheet != @sheet { @history.clear() }
     @history.record(@sheet)
     @own_sheet = next
-    save(is_new: true, by_hint: by_hint)
+    save(cause)
   }
 
-  // Going back to a jam or a dry run by Undo or Redo doesn't count as another.
-  fn save(is_new: Bool = false, take by_hint: Hint? = none) {
-    after = Progress.of(@puzzle, @own_sheet.numbering).standing
-    is_jam = is_new and after.is_jam() and not @run.ink.standing.is_jam()
-    logbook.save(
-      chosen,
-      @own_sheet,
-      after == :finished,
-      is_jam: is_jam,
-      is_hint: by_hint is not none,
-      is_dry_run: is_new and @own_sheet.has_chalk() and not @sheet.has_chalk(),
-    )
-    @last_hint = by_hint
+  fn save(cause: Cause) {
+    logbook.save(chosen, Change.of(@puzzle, before: @sheet, after: @own_sheet, cause: cause))
+    @last_cause = cause
   }
 }

@@ -1,9 +1,9 @@
 // What the browser keeps of the player's work, on every job.
 import storage
 
+import ./rules/change { Change }
 import ./rules/job { Job }
 import ./rules/saves { Logbook, Record, read_logbook, write_logbook }
-import ./rules/sheet { Sheet }
 import ./rules/ship { Ship }
 
 live saved = storage.slot(
@@ -45,13 +45,4 @@ pub fn first_unsolved(ship: Ship) -> Job {
   job
 }
 
-pub fn save(
-  job: Job,
-  sheet: Sheet,
-  is_solved: Bool,
-  is_jam: Bool = false,
-  is_hint: Bool = false,
-  is_dry_run: Bool = false,
-) {
-  @saved.change(logbook => logbook.enter(job, sheet, is_solved, is_jam, is_hint, is_dry_run))
-}
+pub fn save(job: Job, change: Change) { @saved.change(logbook => logbook.enter(job, change)) }

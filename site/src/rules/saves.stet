@@ -2,9 +2,9 @@
 // is read by itself, so that damage to one costs no other.
 import json { Json, RawJson }
 
+import ./change { Change }
 import ./clues { Numbering }
 import ./job { Job }
-import ./sheet { Sheet }
 
 // A job stays solved even if its sheet is cleared afterward, and its counts stop.
 pub data Record {
@@ -120,15 +120,7 @@ pub fn write_logbook(logbook: Logbook) -> Text {
   "\{\"records\":\{{parts.join(",")}},\"latest\":{json.encode(logbook.latest)}}"
 }
 
-pub fn Logbook.enter(
-  edit self,
-  job: Job,
-  sheet: Sheet,
-  is_solved: Bool,
-  is_jam: Bool,
-  is_hint: Bool,
-  is_dry_run: Bool,
-) {
+pub fn Logbook.enter(edit self, job: Job, change: Change) {
   // Marking one job leaves every other's record, or its damaged text, as it was.
   claim every name: Text {
     name == job.name()
@@ -138,29 +130,30 @@ pub fn Logbook.enter(
 
   // The job's own marks take the place of any damaged text.
   claim @records.get(job.name()) is some(entered)
-    and entered.numbering == sheet.numbering
-    and entered.chalk == sheet.chalk_to_save()
-    and entered.notes == sheet.notes
+    and entered.numbering == change.sheet.numbering
+    and entered.chalk == change.sheet.chalk_to_save()
+    and entered.notes == change.sheet.notes
     and not @damaged.has(job.name())
 
   // Each count goes up by one when it's told to, and none does once the job is solved.
   spec before = (old @records).get(job.name()) else Record {}
   claim @records.get(job.name()) is some(entered)
-    and entered.jams == before.jams + (if is_jam and not before.is_solved { 1 } else { 0 })
-    and entered.hints == before.hints + (if is_hint and not before.is_solved { 1 } else { 0 })
+    and entered.jams == before.jams + (if change.is_jam and not before.is_solved { 1 } else { 0 })
+    and entered.hints
+      == before.hints + (if change.is_hint and not before.is_solved { 1 } else { 0 })
     and entered.dry_runs
-      == before.dry_runs + (if is_dry_run and not before.is_solved { 1 } else { 0 })
-    and entered.is_solved == (before.is_solved or is_solved)
+      == before.dry_runs + (if change.is_dry_run and not before.is_solved { 1 } else { 0 })
+    and entered.is_solved == (before.is_solved or change.solves_job)
 
   edit record = @records.get_or_insert(job.name(), Record {})
-  record.numbering = sheet.numbering
-  record.chalk = sheet.chalk_to_save()
-  record.notes = sheet.notes
+  record.numbering = change.sheet.numbering
+  record.chalk = change.sheet.chalk_to_save()
+  record.notes = change.sheet.notes
   if not record.is_solved {
-    if is_jam { record.jams += 1 }
-    if is_hint { record.hints += 1 }
-    if is_dry_run { record.dry_runs += 1 }
-    record.is_solved = is_solved
+    if change.is_jam { record.jams += 1 }
+    if change.is_hint { record.hints += 1 }
+    if change.is_dry_run { record.dry_runs += 1 }
+    record.is_solved = change.solves_job
   }
 
   _ = @damaged.swap_remove(job.name())
