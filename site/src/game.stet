@@ -7,14 +7,12 @@ import ./rules/change { Cause, Change }
 import ./rules/deal { deal }
 import ./rules/hint { Hint, hint_for }
 import ./rules/job { Job }
+import ./rules/mark { Mark, NextNumber, Press, Tool }
 import ./rules/run { Run }
 import ./rules/sheet { Sheet }
 import ./words { refusal }
 
 const time_for_a_notice = 5s
-
-// What the player is writing with.
-pub type Tool = ink | pencil | chalk
 
 pub helper game(chosen: Job) {
   live puzzle = deal(chosen.ship, chosen.number)
@@ -51,17 +49,7 @@ pub helper game(chosen: Job) {
     none
   }
 
-  // The next number is the one at which the crane has stopped. This is the picked box, if it could
-  // have that from the tool in hand.
-  pub live next_to_number: BoxId? = {
-    if @picked is some(box) and not @replay.order.has(box) and can_take(box, @replay.turns()) {
-      box
-    } else {
-      none
-    }
-  }
-
-  pub live can_give_next_number = @next_to_number is some(box) and lacks(box, @replay.turns())
+  pub live next_number = NextNumber.of(@sheet, @replay, @in_hand, @picked)
 
   pub fn pick(box: BoxId?) { @picked = box }
 
@@ -86,7 +74,7 @@ pub helper game(chosen: Job) {
   // has the number.
   pub fn press_number(turn: Int) {
     if @picked is some(box) {
-      mark(box, turn)
+      carry_out(Press.in_tally(Mark { tool: @in_hand, box, turn }, @sheet))
     } else if @sheet.holder_of(turn) is some(holder) {
       @picked = holder
     } else {
@@ -94,55 +82,24 @@ pub helper game(chosen: Job) {
     }
   }
 
-  fn can_take(box: BoxId, turn: Int) -> Bool {
-    if @in_hand == :chalk { @sheet.takes_chalk(box, turn) } else { @sheet.is_open(box, turn) }
-  }
-
-  fn refuse(box: BoxId, turn: Int) {
-    say(refusal(@sheet, box, turn))
-    @picked = @sheet.holder_of(turn) else box
-  }
-
-  // A press puts a mark on or takes it off, going by what the player saw. If another tab has done
-  // that since, doing it again would take it back.
-  fn mark(box: BoxId, turn: Int) {
-    was_showing = is_showing(box, turn)
-    var next = newest_sheet()
-    if not can_take(box, turn) { return refuse(box, turn) }
-    if is_showing(box, turn) != was_showing { return }
-    match @in_hand {
-      :pencil => next.toggle_note(box, turn)
-      :ink | :chalk if was_showing => next.rub_out(box)
-      :ink => next.write_in_ink(box, turn)
-      :chalk => next.write_in_chalk(box, turn)
-    }
-
-    change_to(next)
-  }
-
-  fn is_showing(box: BoxId, turn: Int) -> Bool {
-    match @in_hand {
-      :pencil => not @sheet.has_number(box) and @sheet.notes[box].has(turn)
-      :ink => @sheet.turn_of(box) == turn
-      :chalk => @sheet.chalked_turn_of(box) == turn
-    }
-  }
-
-  // Whether the box is still aboard, and doesn't show this turn's number.
-  fn lacks(box: BoxId, turn: Int) -> Bool {
-    not @replay.order.has(box) and not is_showing(box, turn)
-  }
-
-  // This is a press of the next number that never takes it off, and marks no box that's ashore,
-  // either as the player saw the sheet or as another tab has left it.
   pub fn give_next_number() {
-    box = @picked else return
-    turn = @replay.turns()
-    if turn == @clues.turns() { return }
-    if not @sheet.is_open(box, turn) { return refuse(box, turn) }
-    if not lacks(box, turn) { return }
+    match @next_number {
+      // Ink that's in the way is only refused on the newest sheet, where it may have gone.
+      :ready(mark) | :meets_ink(mark) => carry_out(Press { mark, aim: :give_next })
+      :meets_label(mark) => refuse(mark)
+      :already_pencilled(_) | :nothing_to_give => {}
+    }
+  }
+
+  fn carry_out(press: Press) {
     logbook.catch_up()
-    if lacks(box, turn) { mark(box, turn) }
+    marked = press.carried_out(@sheet, @replay) else return refuse(press.mark)
+    change_to(marked)
+  }
+
+  fn refuse(mark: Mark) {
+    say(refusal(@sheet, mark.box, mark.turn))
+    @picked = @sheet.holder_of(mark.turn) else mark.box
   }
 
   pub fn rub_out() {

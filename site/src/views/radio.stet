@@ -3,6 +3,7 @@ import icons { Icon }
 
 import ../game { game }
 import ../logbook { Loss }
+import ../rules/mark { Mark }
 import ../words { explain, letter, load }
 
 pub view Radio(play: game) {
@@ -31,32 +32,31 @@ pub view Radio(play: game) {
     if not play.is_finished {
       <div class="row">
         <button on.click={play.take_hint()}><Icon name={icons.lightbulb}/>"Hint"</button>
-        if play.standing != :finished { <NextNumber play={play}/> }
+        if play.standing != :finished { <NextNumberButton play={play}/> }
       </div>
     }
   </div>
 }
 
 // The click may first have written a waiting digit that disables the button.
-view NextNumber(play: game) {
-  number = play.replay.turns() + 1
-
+view NextNumberButton(play: game) {
   <button
     id="next-number"
     class="primary"
-    disabled={not play.can_give_next_number}
-    on.click={if play.can_give_next_number { play.give_next_number() }}
+    disabled={play.next_number is not :ready(_)}
+    on.click={if play.next_number is :ready(_) { play.give_next_number() }}
   >
-    if play.next_to_number is some(box) and play.in_hand == :pencil {
-      "Pencil {number} on {letter(box)}"
-    } else if play.next_to_number is some(box) and play.can_give_next_number {
-      "Make {letter(box)} number {number}"
-    } else if play.standing.is_jam() {
-      "Jammed"
-    } else {
-      "Pick number {number}"
+    match play.next_number {
+      :ready(mark) | :already_pencilled(mark) => "{offer(mark)}"
+      _ if play.standing.is_jam() => "Jammed"
+      else => "Pick number {play.replay.turns() + 1}"
     }
   </button>
+}
+
+fn offer(mark: Mark) -> Text {
+  (box, number) = (letter(mark.box), mark.turn + 1)
+  if mark.tool == :pencil { "Pencil {number} on {box}" } else { "Make {box} number {number}" }
 }
 
 table warning(loss: Loss) -> Str {
