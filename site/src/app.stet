@@ -5,6 +5,7 @@ import ./crane
 import ./game { game }
 import ./keyboard { keyboard }
 import ./logbook
+import ./notices { noticeboard }
 import ./pointer { pointer }
 import ./rules/job { Job }
 import ./views/help { Help }
@@ -36,9 +37,10 @@ view Page() at "/" {
 
 view Desk(job: Job) {
   var is_helping = false
-  live play = game(job)
+  live notices = noticeboard()
+  live play = game(job, @notices)
   live animation = crane.crane(@play.replay, not @play.sheet.is_blank())
-  live keys = keyboard(@play, @animation)
+  live keys = keyboard(@play, @animation, @notices)
   live clicks = pointer(@play, @keys)
 
   <div
@@ -54,7 +56,7 @@ view Desk(job: Job) {
       <Tools play={@play} keys={@keys}/>
       <Tally play={@play}/>
       <Strip play={@play} animation={@animation}/>
-      <Notice text={@keys.prompt else @play.notice}/>
+      <Notice text={@keys.prompt else @notices.text}/>
     </main>
     if @is_helping { <Help on.close={@is_helping = false}/> }
 

@@ -4,6 +4,7 @@ import widgets/shortcuts { Command }
 
 import ./crane { crane }
 import ./game { game }
+import ./notices { noticeboard }
 import ./words { letter }
 
 pub type Shortcut =
@@ -36,7 +37,7 @@ pub const commands: List<Command<Shortcut>> = [
 // A held key only goes on if each step can be taken back by its opposite.
 fn repeats(shortcut: Shortcut) -> Bool { shortcut is :undo | :redo | :back | :forward }
 
-pub helper keyboard(play: game, animation: crane) {
+pub helper keyboard(play: game, animation: crane, notices: noticeboard) {
   var listener = shortcuts.Listener()
 
   // A digit that may turn out to begin a longer number. Writing it at once would take that number
@@ -107,9 +108,9 @@ pub helper keyboard(play: game, animation: crane) {
     number = 10 * (@first_digit.take() else 0) + digit
     if number == 0 { return }
     if number > play.clues.turns() {
-      play.say("There's no number {number} on this ship.")
+      notices.say("There's no number {number} on this ship.")
     } else if 10 * number <= play.clues.turns() {
-      play.hush()
+      notices.hush()
       @first_digit = number
     } else {
       play.press_number(number - 1)
@@ -137,8 +138,8 @@ pub helper keyboard(play: game, animation: crane) {
       :ink_in => play.ink_in()
       :rub_out => play.rub_out()
       :unpick => play.pick(none)
-      :undo => play.undo()
-      :redo => play.redo()
+      :undo => play.work.undo()
+      :redo => play.work.redo()
       :back => animation.step_back()
       :forward => animation.step_forward()
       :hint => play.take_hint()

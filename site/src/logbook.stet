@@ -17,7 +17,7 @@ live saved = storage.slot(
 pub live has_failed_to_save = @saved.has_failed
 
 // Takes in any save by another tab that this one hasn't heard of.
-pub fn catch_up() { @saved.read_again() }
+pub fn read_again() { @saved.read_again() }
 
 pub fn latest_job() -> Job { @saved.value.latest }
 

@@ -10,10 +10,12 @@ pub view Certificate(play: game) {
   boxes = play.clues.turns()
 
   <div id="certificate" class="paper">
-    <strong class="stamp" class.clean={play.record.is_clean()}>
-      if play.record.is_clean() { "Clean tally" } else { "Tally agreed" }
+    <strong class="stamp" class.clean={play.work.record.is_clean()}>
+      if play.work.record.is_clean() { "Clean tally" } else { "Tally agreed" }
     </strong>
-    <p>"{boxes} boxes ashore in {boxes + play.clues.log.sum()} lifts, {summary(play.record)}."</p>
+    <p>
+      "{boxes} boxes ashore in {boxes + play.clues.log.sum()} lifts, {summary(play.work.record)}."
+    </p>
     if play.job.plus(1) is some(next) {
       <JobLink job={next} class="button primary">
         "On to job {next.number}"<Icon name={icons.arrow_right}/>

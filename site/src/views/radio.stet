@@ -18,7 +18,7 @@ pub view Radio(play: game) {
       <p id="report"><Report play={play}/></p>
       if logbook.loss_of(play.job) is some(loss) {
         <p class="trouble">{warning(loss)}</p>
-      } else if play.hint is some(hint) {
+      } else if play.work.hint is some(hint) {
         <p id="advice">"Hint: {explain(hint)}"</p>
       } else if play.sheet.is_blank() {
         <p id="advice">

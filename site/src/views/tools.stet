@@ -27,10 +27,10 @@ pub view Tools(play: game, keys: keyboard) {
       >
         <Icon name={icons.eraser}/>
       </TakeBack>
-      <TakeBack keys={keys} label="Undo" can_act={play.can_undo} on.act={play.undo()}>
+      <TakeBack keys={keys} label="Undo" can_act={play.work.can_undo} on.act={play.work.undo()}>
         <Icon name={icons.undo_2}/>
       </TakeBack>
-      <IconButton label="Redo" disabled={not play.can_redo} on.click={play.redo()}>
+      <IconButton label="Redo" disabled={not play.work.can_redo} on.click={play.work.redo()}>
         <Icon name={icons.redo_2}/>
       </IconButton>
       <IconButton label="Clear the sheet" disabled={play.sheet.is_blank()} on.click={play.clear()}>
