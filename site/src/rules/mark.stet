@@ -34,11 +34,6 @@ pub fn Press.in_tally(mark: Mark, seen: Sheet) -> Press {
 
 // The sheet as the press leaves it, or none if the mark is refused.
 pub fn Press.carried_out(self, sheet: Sheet, replay: Replay) -> Sheet? {
-  // If another tab has done the same already, doing it again doesn't take it back.
-  claim if @mark.is_allowed_on(sheet) and @mark.shows_on(sheet) == (@aim != :take_off) {
-    result == sheet
-  }
-
   // The pencil writes no ink, and chalk changes no ink or notes.
   claim if result is some(after) and @mark.tool == :pencil {
     every turn, box in after.numbering { box is none or sheet.numbering[turn] == box }
@@ -51,6 +46,8 @@ pub fn Press.carried_out(self, sheet: Sheet, replay: Replay) -> Sheet? {
   Mark { tool, box, turn } = @mark
   if @aim == :give_next and replay.order.has(box) { return sheet }
   if not @mark.is_allowed_on(sheet) { return none }
+
+  // If another tab has done the same already, doing it again would take it back.
   should_show = @aim != :take_off
   if @mark.shows_on(sheet) == should_show { return sheet }
   var marked = sheet
