@@ -43,6 +43,3 @@ main :global(#strip) { grid-area: strip }
   .ship-barge { --least-scene: 160px; grid-template-rows: minmax(min-content, 1fr) repeat(3, min-content) auto 290px; row-gap: 6px }
   .ship-barge::before { content: ""; grid-area: scene / scene / tools / tools; height: calc(100dvh - 102px) }
 }
-
-/* A disabled button would swallow the click that's to write a waiting digit. */
-.typing :global(button:disabled) { pointer-events: none }

@@ -1,5 +1,4 @@
 import router
-import widgets/tooltips
 
 import ./crane
 import ./game { game }
@@ -17,6 +16,7 @@ import ./views/scene { Scene }
 import ./views/strip { Strip }
 import ./views/tally { Tally }
 import ./views/tools { Tools }
+import ./waiting_digit { TypingArea, waiting_digit }
 
 view Page() at "/" {
   // This is read just once, so that work in another tab doesn't change this one's job.
@@ -40,27 +40,21 @@ view Desk(job: Job) {
   live notices = noticeboard()
   live play = game(job, @notices)
   live animation = crane.crane(@play.replay, not @play.sheet.is_blank())
-  live keys = keyboard(@play, @animation, @notices)
-  live clicks = pointer(@play, @keys)
+  live clicks = pointer(@play)
+  live digit = waiting_digit(@play, @notices)
+  live keys = keyboard(@play, @animation, @digit)
 
-  <div
-    class.typing={@keys.prompt is not none}
-    on.keydown={@keys.press(event)}
-    on.keyup={@keys.release(event)}
-  >
+  <TypingArea digit={@digit} on.keydown={@keys.press(event)}>
     <Masthead job={job} on.help={@is_helping = true}/>
     <main class="ship-{job.ship.name}">
       <Scene play={@play} animation={@animation}/>
       <Radio play={@play}/>
       <Plan play={@play}/>
-      <Tools play={@play} keys={@keys}/>
+      <Tools play={@play} digit={@digit}/>
       <Tally play={@play}/>
       <Strip play={@play} animation={@animation}/>
-      <Notice text={@keys.prompt else @notices.text}/>
+      <Notice text={@digit.prompt else @notices.text}/>
     </main>
     if @is_helping { <Help on.close={@is_helping = false}/> }
-
-    // A tooltip would take the Escape that's meant to drop a waiting digit.
-    if @keys.prompt is none { <tooltips.Tooltips/> }
-  </div>
+  </TypingArea>
 }

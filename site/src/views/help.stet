@@ -2,7 +2,7 @@
 import widgets/dialog
 import widgets/shortcuts
 
-import ../keyboard { commands }
+import ../commands { commands }
 import ../rules/bay { Bay }
 import ../rules/lifts { Lift, lifts_for }
 import ../rules/ship { Ship }

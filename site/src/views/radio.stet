@@ -4,6 +4,7 @@ import icons { Icon }
 import ../game { game }
 import ../logbook { Loss }
 import ../rules/mark { Mark }
+import ../waiting_digit { OfferButton }
 import ../words { explain, letter, load }
 
 pub view Radio(play: game) {
@@ -38,20 +39,19 @@ pub view Radio(play: game) {
   </div>
 }
 
-// The click may first have written a waiting digit that disables the button.
 view NextNumberButton(play: game) {
-  <button
+  <OfferButton
     id="next-number"
     class="primary"
-    disabled={play.next_number is not :ready(_)}
-    on.click={if play.next_number is :ready(_) { play.give_next_number() }}
+    can_act={() => play.next_number is :ready(_)}
+    on.act={play.give_next_number()}
   >
     match play.next_number {
       :ready(mark) | :already_pencilled(mark) => "{offer(mark)}"
       _ if play.standing.is_jam() => "Jammed"
       else => "Pick number {play.replay.turns() + 1}"
     }
-  </button>
+  </OfferButton>
 }
 
 fn offer(mark: Mark) -> Text {

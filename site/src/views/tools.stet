@@ -2,10 +2,10 @@
 import icons { Icon }
 
 import ../game { game }
-import ../keyboard { keyboard }
+import ../waiting_digit { TakeBackButton, waiting_digit }
 import ./icon_button { IconButton }
 
-pub view Tools(play: game, keys: keyboard) {
+pub view Tools(play: game, digit: waiting_digit) {
   <div id="tools">
     <div class="segmented" role="group" aria-label="Write with">
       <button aria-pressed={play.in_hand == :ink} on.click={play.take_up(:ink)}>
@@ -19,17 +19,22 @@ pub view Tools(play: game, keys: keyboard) {
       </button>
     </div>
     <div class="edits">
-      <TakeBack
-        keys={keys}
+      <TakeBackButton
+        digit={digit}
         label="Rub out"
         can_act={play.picked is not none}
         on.act={play.rub_out()}
       >
         <Icon name={icons.eraser}/>
-      </TakeBack>
-      <TakeBack keys={keys} label="Undo" can_act={play.work.can_undo} on.act={play.work.undo()}>
+      </TakeBackButton>
+      <TakeBackButton
+        digit={digit}
+        label="Undo"
+        can_act={play.work.can_undo}
+        on.act={play.work.undo()}
+      >
         <Icon name={icons.undo_2}/>
-      </TakeBack>
+      </TakeBackButton>
       <IconButton label="Redo" disabled={not play.work.can_redo} on.click={play.work.redo()}>
         <Icon name={icons.redo_2}/>
       </IconButton>
@@ -50,18 +55,4 @@ pub view Tools(play: game, keys: keyboard) {
       </button>
     </div>
   </div>
-}
-
-// While a digit is waiting, this only drops it. The page mustn't hear Space go down, or it would
-// write the digit first.
-view TakeBack(keys: keyboard, label: Str, can_act: Bool, children: view(), on.act) {
-  <IconButton
-    class="drops-digit"
-    label={label}
-    disabled={not can_act and keys.prompt is none}
-    on.keydown={if event.key == " " { event.stop_propagation() }}
-    on.click={if not keys.drop_digit() { on.act() }}
-  >
-    children()
-  </IconButton>
 }
