@@ -1,10 +1,20 @@
 // The certificate, and the jams, hints and dry runs that it counts.
-import test_tabs { css, open_tab }
+import test_tabs { css, open_tab, wait }
 
-import ./playing { certificate, open_still_tab, press_all, solve, write }
+import ./playing { barge, certificate, open_still_tab, press_all, radio, solve, write }
 import ./saved_work { dry_runs }
 
 with test_tabs
+
+test "README.md's example solves barge 1, and the page says what README.md says it does" {
+  tab = open_tab(barge)
+  tab.set_frame_rate(4)
+  for key in "b1f3c5g6a7e8d9".chars { tab.press("{key}") }
+  expect radio(tab) == "The tally agrees. Every box is ashore, in its proper order."
+  wait(20s)
+  expect certificate(tab)
+    == ["Clean tally", "9 boxes ashore in 15 lifts, with no jams and no hints."]
+}
 
 test "a job done without a slip is stamped clean once the crane is through, and leads to the next" {
   tab = open_tab("/")
