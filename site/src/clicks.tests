@@ -65,7 +65,7 @@ fn outcome(tab: BrowserTab, keys: Str, target: Str, by_finger: Bool) -> (Text, T
   (tab.screen(), saved_text(tab))
 }
 
-// Undo and Rub out aren't here, since they drop the digit, as typing.tests says.
+// Undo and Rub out aren't here, since they drop the digit, as waiting_digit.tests says.
 const tools: List<Text> = ["Pencil", "Redo", "Clear the sheet", "Wipe chalk", "Ink it in", "Hint"]
 
 test "with a digit waiting, any click or tap does what it would have done after Enter" {
